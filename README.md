@@ -1,0 +1,3 @@
+# Cruise Sample Manifests
+
+Splits a cruise's bottle samples among analysis labs, and emails each lab its manifest.
