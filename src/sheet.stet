@@ -24,6 +24,8 @@ pub fn Row.optional(self, column: Str) -> Text? {
   if cell.is_empty() { none } else { cell }
 }
 
+pub fn Row.line(self) -> Int { @reader.line }
+
 pub fn Row.has_column(self, column: Str) -> Bool { @reader.get(column) is not none }
 
 pub fn Row.text(self, column: Str) -> Text {

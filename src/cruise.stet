@@ -1,0 +1,79 @@
+// All that is known before anything is assigned: the bottles, samples, labs and requests.
+import idmap { Id, IdMap, NamedIdMap }
+import unicode
+import ./sample_id { SampleId }
+import ./sheet { Quantity }
+
+pub type Milliliters = Quantity where it > 0
+
+pub data Bottle { station: Text, cast: Text?, number: Text, depth: Quantity, volume: Milliliters }
+
+// One labeled container, which was filled from a bottle.
+pub data Sample { identifier: SampleId, bottle: Id<Bottle>, container: Text }
+
+pub data Analysis { name: Text, is_destructive: Bool }
+
+pub data Lab { name: Text, email: Text, capacity: Size, accepts: List<Text> }
+
+pub data Request {
+  line: Int,
+  investigator: Text,
+  sample: Id<Sample>,
+  analysis: Analysis,
+  volume: Milliliters,
+  only_lab: Id<Lab>?,
+}
+
+// Everything is kept in the order of its file. Names are found whatever their case.
+pub type Cruise {
+  pub readonly bottles: NamedIdMap<(Text, Text?, Text), Bottle> = NamedIdMap.new(),
+  pub readonly samples: NamedIdMap<Text, Sample> = NamedIdMap.new(),
+  pub readonly labs: NamedIdMap<Text, Lab> = NamedIdMap.new(),
+  pub readonly requests: NamedIdMap<(Id<Sample>, Text, Text), Request> = NamedIdMap.new(),
+}
+  // Every request is for a sample in the log, and every sample is from a bottle in it.
+  claim every id: Id<Request> {
+    if @requests.get(id) is some(request) { @samples.has(request.sample) }
+  }
+  claim every id: Id<Sample> {
+    if @samples.get(id) is some(sample) { @bottles.has(sample.bottle) }
+  }
+
+pub fn Cruise.new() -> Cruise { Cruise {} }
+
+// Station 007 is station 7. Otherwise one bottle could pass for two, and be drawn from twice over.
+fn position_key(typed: Str) -> Text {
+  if typed.parse_digits(10) is some(number) { "{number}" } else { unicode.name_key(typed) }
+}
+
+// Returns the id of the bottle at this station, cast and number, which is added if it's new.
+pub fn Cruise.find_or_add_bottle(edit self, bottle: Bottle) -> Id<Bottle> {
+  key = (position_key(bottle.station), bottle.cast.map(position_key), position_key(bottle.number))
+  @bottles.find_or_add_by(key, _ => bottle)
+}
+
+// Returns false if the identifier is taken.
+pub fn Cruise.add_sample(edit self, sample: Sample) -> Bool {
+  require @bottles.has(sample.bottle)
+
+  @samples.add(sample.identifier, sample) is not none
+}
+
+// Returns false if the name is taken.
+pub fn Cruise.add_lab(edit self, lab: Lab) -> Bool {
+  @labs.add(unicode.name_key(lab.name), lab) is not none
+}
+
+// Returns false if this investigator has already asked for this analysis of this sample.
+pub fn Cruise.add_request(edit self, request: Request) -> Bool {
+  require @samples.has(request.sample)
+
+  key = request_key(request.sample, request.analysis.name, request.investigator)
+  @requests.add(key, request) is not none
+}
+
+fn request_key(sample: Id<Sample>, analysis: Str, investigator: Str) -> (Id<Sample>, Text, Text) {
+  (sample, unicode.name_key(analysis), unicode.name_key(investigator))
+}
+
+pub fn Cruise.find_lab(self, name: Str) -> Id<Lab>? { @labs.find(unicode.name_key(name)) }

@@ -1,0 +1,112 @@
+import tasks
+import ./fixtures { files_with }
+
+fn mistakes_in(files: Files) -> List<Text> {
+  _ = read_cruise(files) catch e { return e.messages }
+  []
+}
+
+test "samples from one bottle share it, and names match in any case" {
+  cruise = read_cruise(files_with("Ann,1029,dic,12.5,KIEL\n"))
+  expect cruise.samples.by_id.size() == 4 and cruise.bottles.by_id.size() == 3
+
+  request = cruise.requests.by_id.values[0]
+  expect request.analysis == Analysis { name: "DIC", is_destructive: true }
+  expect request.volume == 12.5 and request.line == 2
+  expect request.only_lab is some(lab) and cruise.labs.at(lab).name == "Kiel"
+}
+
+test "a bottle is the same however its numbers are written, and the cast is optional" {
+  bottles =
+    "sample,station,bottle,depth_m,bottle_ml,container\n1010,007,01,5,90,a\n1029,7,1,5.0,90,b"
+  expect read_cruise(Files { ..files_with(""), bottles }).bottles.by_id.size() == 1
+}
+
+test "mistakes in the analyses" {
+  analyses = "analysis,destructive\nDIC,YES\ndic,no\noptics,maybe\nsalinity,\n"
+  expect mistakes_in(Files { ..files_with(""), analyses }) == [
+    "analyses.csv:3: dic is listed twice",
+    "analyses.csv:4: destructive should be yes or no",
+    "analyses.csv:5: destructive is blank",
+  ]
+}
+
+test "mistakes in the labs" {
+  labs = """
+    Kiel,k@kiel.test,0,DIC; optics;
+    KIEL,k@kiel.test,1,DIC
+    Brest,a@brest.test b@brest.test,1,DIC
+    Hobart,h@hobart.test,-1,DIC
+    Bergen,b@bergen.test,1,DOC
+    """
+  expect mistakes_in(files_with("", labs)) == [
+    "labs.csv:3: KIEL is listed twice",
+    `labs.csv:4: "a@brest.test b@brest.test" isn't one email address`,
+    "labs.csv:5: capacity should be a whole number of samples",
+    "labs.csv:6: DOC isn't in analyses.csv",
+  ]
+}
+
+test "mistakes in the bottle log" {
+  bottles = """
+    sample,station,cast,bottle,depth_m,bottle_ml,container
+    1010,7,1,1,1500,1000,vial
+    1010,7,1,2,10,1000,vial
+    5727,7,1,3,10,1000,vial
+    1029,7,1,1,1500,2000,vial
+    1029,7,1,1,150,1000,vial
+    1032,7,,1,1500,1000,vial
+    1041,7,1,4,10,0,vial
+    """
+  expect mistakes_in(Files { ..files_with(""), bottles }) == [
+    "bottles.csv:3: sample 1010 is listed twice",
+    "bottles.csv:4: 5727 has the wrong check digit; one-digit corrections: 4727 5127 5797 5724",
+    "bottles.csv:5: an earlier row has this bottle at 1500 m, holding 1000 mL",
+    "bottles.csv:6: an earlier row has this bottle at 1500 m, holding 1000 mL",
+    "bottles.csv:7: cast is blank",
+    "bottles.csv:8: bottle_ml should be more than 0",
+  ]
+}
+
+test "mistakes in the requests" {
+  requests = """
+    Ann,1010,DIC,5,
+    ann,1010,dic,6,
+    Ann,5724,DIC,5,
+    Ann,1029,DOC,5,
+    Ann,1029,DIC,-5,
+    Ann,1029,DIC,5,Brest
+    """
+  expect mistakes_in(files_with(requests)) == [
+    "requests.csv:3: ann has already asked for DIC on this sample",
+    "requests.csv:4: sample 5724 isn't in bottles.csv",
+    "requests.csv:5: DOC isn't in analyses.csv",
+    `requests.csv:6: volume_ml should be a number such as 12.5, not "-5"`,
+    "requests.csv:7: Brest isn't in labs.csv",
+  ]
+}
+
+test "a mistyped request is told which corrections are in the log" {
+  [message] = mistakes_in(files_with("Ann,1039,DIC,5,\n")) else panic("there's one mistake")
+  expect message.starts_with("requests.csv:2: 1039 has the wrong check digit; one-digit")
+  expect message.ends_with(" 1029 1032 (bottles.csv has 1029 1032)")
+}
+
+fn damaged(text: Str, position: u16, new_byte: u8?) -> Text {
+  var bytes = copy text.bytes
+  at = Int(position) % bytes.size
+  if new_byte is some(byte) { bytes[at] = byte } else { bytes.truncate(at) }
+  bytes.utf8_lossy()
+}
+
+test "damaged files are read or refused, without a panic" (position: u16, new_byte: u8?) {
+  var files = files_with("Ann,1029,DIC,12.5,Kiel\n")
+  match each(0..4) {
+    0 => files.analyses = damaged(files.analyses, position, new_byte)
+    1 => files.labs = damaged(files.labs, position, new_byte)
+    2 => files.bottles = damaged(files.bottles, position, new_byte)
+    else => files.requests = damaged(files.requests, position, new_byte)
+  }
+
+  _ = tasks.isolated(limits: tasks.Limits { cpu: :total(1s) }, () => mistakes_in(files).size)
+}
