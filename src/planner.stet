@@ -1,0 +1,68 @@
+// Chooses a lab for each request. The search is done on a draft, and `Plan.assign` has the last
+// word.
+import idmap { Id }
+import ./cruise { Bottle, Lab, Request }
+import ./draft { Draft }
+import ./plan { Plan }
+import ./sheet { Quantity }
+
+// Assigns the requests that can be met, earliest first. What is already assigned stays where it is.
+pub fn complete(edit plan: Plan) {
+  draft = search(plan)
+  for sample in plan.cruise.samples.by_id.ids() {
+    for (request, lab) in draft.placed(sample) {
+      if plan.assignments.has(request) { continue }
+      plan.assign(request, lab) catch _ { panic("a draft keeps to the rules") }
+    }
+  }
+}
+
+fn search(plan: Plan) -> Draft {
+  cruise = plan.cruise
+  labs = cruise.labs.by_id.ids()
+  requests = cruise.requests.by_id.ids()
+  var draft = Draft.new(
+    capacities: Map.of(labs, lab => (lab, Int(cruise.labs.at(lab).capacity))),
+    options: Map.of(requests, request => (request, options(plan, request, labs))),
+  )
+  for request, lab in plan.assignments {
+    draft.add(lab, cruise.requests.at(request).sample, [request])
+  }
+
+  var water = Map.of(cruise.bottles.by_id.ids(), bottle => (bottle, plan.water_left(bottle)))
+  var waiting = requests.filter(request => not plan.assignments.has(request))
+
+  // Placing one request can free a place for one that was passed over, so those are tried again.
+  loop {
+    count = waiting.size
+    waiting.retain(request => not grant(plan, request, edit draft, edit water))
+    if waiting.size == count { return draft }
+  }
+}
+
+fn options(plan: Plan, request: Id<Request>, labs: [Id<Lab>]) -> List<Id<Lab>> {
+  if plan.assignments.get(request) is some(lab) { return [lab] }
+  labs.filter(lab => plan.refusal(request, lab) is not :not_accepted)
+}
+
+fn grant(
+  plan: Plan,
+  request: Id<Request>,
+  edit draft: Draft,
+  edit water: Map<Id<Bottle>, Quantity>,
+) -> Bool {
+  asked = plan.cruise.requests.at(request)
+  edit left = water[plan.cruise.samples.at(asked.sample).bottle]
+  if asked.volume > left { return false }
+
+  companions = draft.placed(asked.sample)
+    .map(((other, _)) => other)
+    .filter(
+      other => asked.analysis.is_destructive
+        and plan.cruise.requests.at(other).analysis.is_destructive
+    )
+  if not draft.place(asked.sample, request, companions) { return false }
+
+  left -= asked.volume
+  true
+}

@@ -1,0 +1,147 @@
+import ./fixtures { files_with, usual_labs }
+import ./inputs
+
+// Returns the lab of each request, in order, with "-" for one that is unmet.
+fn lab_names(plan: Plan) -> List<Text> {
+  plan.cruise.requests.by_id.ids().map(request => {
+    if plan.assignments.get(request) is some(lab) { plan.cruise.labs.at(lab).name } else { "-" }
+  })
+}
+
+fn planned(requests: Str, labs: Str = usual_labs) -> Plan {
+  var plan = Plan.new(inputs.read_cruise(files_with(requests, labs)))
+  complete(edit plan)
+  plan
+}
+
+fn labs_chosen(requests: Str, labs: Str = usual_labs) -> Text {
+  lab_names(planned(requests, labs)).join(" ")
+}
+
+test "labs are filled in the order that they're listed" {
+  expect labs_chosen("A,1010,nutrients,5,\nA,1029,nutrients,5,\nA,1032,nutrients,5,\n")
+    == "Bergen Bergen Kiel"
+}
+
+test "earlier requests get the water, and one that is unmet takes none" {
+  expect labs_chosen("A,1010,optics,900,\nB,1010,DIC,600,\nC,1029,DIC,600,\nD,1029,DIC,400,\n")
+    == "- Kiel - Kiel"
+}
+
+test "samples move along a chain of labs to make room" {
+  labs = "P,p@p.test,1,DIC;optics\nQ,q@q.test,1,optics;salinity\nR,r@r.test,1,salinity\n"
+  expect labs_chosen("A,1010,optics,5,\nA,1029,salinity,5,\nA,1032,DIC,5,\n", labs) == "Q R P"
+}
+
+test "a sample's destructive analyses move together to a lab that does them all" {
+  expect labs_chosen("A,1010,nutrients,5,\nA,1010,salinity,5,\nB,1010,DIC,5,\n")
+    == "Kiel Bergen Kiel"
+}
+
+test "a second destructive analysis is unmet if no lab can do both" {
+  expect labs_chosen("A,1010,nutrients,5,Bergen\nB,1010,DIC,5,\n") == "Bergen -"
+}
+
+test "a sample isn't split when one of its labs can do it all" {
+  labs = "P,p@p.test,1,optics;nutrients\nQ,q@q.test,1,optics;DIC\n"
+  expect labs_chosen("A,1010,optics,5,\nA,1010,DIC,5,\nA,1029,nutrients,5,\n", labs) == "Q Q P"
+}
+
+// The generated cruises are small, so that their requests compete.
+type Kind = nutrients | dic | salinity | optics
+type SmallLab { capacity: Int, first: Kind, others: List<Kind> } where 0 <= capacity <= 3
+
+type Wish { sample: Int, kind: Kind, hundreds: Int, only_lab: Int? }
+  where 0 <= sample < 4,
+    1 <= hundreds <= 6,
+    only_lab is none or (only_lab is some(lab) and 0 <= lab < 3)
+
+const identifiers: [Str] = ["1010", "1029", "1032", "1041"]
+
+fn SmallLab.does(self, kind: Kind) -> Bool { @first == kind or @others.has(kind) }
+
+fn generated_plan(labs: [SmallLab], wishes: [Wish]) -> Plan {
+  var lab_rows = "", request_rows = ""
+  for at, lab in labs {
+    analyses = Kind.all.filter(kind => lab.does(kind)).map(kind => kind.name).join(";")
+    lab_rows.add("{at},lab@lab.test,{lab.capacity},{analyses}\n")
+  }
+
+  for at, wish in wishes {
+    only_lab = if wish.only_lab is some(lab) { "{lab}" } else { "" }
+    request_rows.add(
+      "PI {at},{identifiers[wish.sample]},{wish.kind.name},{wish.hundreds}00,{only_lab}\n"
+    )
+  }
+
+  planned(request_rows, lab_rows)
+}
+
+// This is the spec's rules, on pairs of a wish and its lab. It uses none of the program's code.
+fn is_allowed(labs: [SmallLab], granted: [(Wish, Int)]) -> Bool {
+  granted.all(((wish, lab)) => {
+    samples = Set.of(granted.filter(other => other.1 == lab).map(other => other.0.sample))
+    from_bottle = granted.filter(other => max(other.0.sample, 1) == max(wish.sample, 1))
+    is_destroyed_twice = wish.kind is :nutrients | :dic and granted.any(((other, other_lab)) => {
+      other.sample == wish.sample and other_lab != lab and other.kind is :nutrients | :dic
+    })
+
+    labs[lab].does(wish.kind)
+      and (wish.only_lab else lab) == lab
+      and samples.size <= labs[lab].capacity
+      and from_bottle.sum(other => other.0.hundreds) <= 10
+      and not is_destroyed_twice
+  })
+}
+
+test "a plan keeps the rules, and has no place for any request that it leaves unmet" (
+  labs: [SmallLab; 3],
+  wishes: List<Wish>,
+) {
+  var granted = List<(Wish, Int)>(), unmet = List<Wish>()
+  for at, name in lab_names(generated_plan(labs, wishes)) {
+    if name.to_int() is some(lab) {
+      granted.push((wishes[at], lab))
+    } else {
+      unmet.push(wishes[at])
+    }
+  }
+
+  expect is_allowed(labs, granted)
+  for wish in unmet {
+    for lab in 0..3 { expect not is_allowed(labs, granted + [(wish, lab)]) }
+  }
+}
+
+// Tries every lab for every wish.
+fn can_all_be_met(labs: [SmallLab], wishes: [Wish], granted: [(Wish, Int)] = []) -> Bool {
+  wish = wishes.first() else return is_allowed(labs, granted)
+  [0, 1, 2].any(lab => can_all_be_met(labs, wishes[1..], granted + [(wish, lab)]))
+}
+
+test "with one request for each sample, one is unmet only if the earlier ones leave no way" (
+  labs: [SmallLab; 3],
+  drawn: [Wish; 4],
+) {
+  wishes = List.filled_by(4, at => Wish { ..drawn[at], sample: at })
+  var met = List<Wish>()
+  for at, name in lab_names(generated_plan(labs, wishes)) {
+    expect (name != "-") == can_all_be_met(labs, met + [wishes[at]])
+    if name != "-" { met.push(wishes[at]) }
+  }
+}
+
+test "planning again changes nothing" (labs: [SmallLab; 3], wishes: List<Wish>) {
+  first = generated_plan(labs, wishes)
+  var second = copy first
+  complete(edit second)
+  expect second.assignments == first.assignments
+}
+
+test "an earlier assignment stays, even if moving it would make room" {
+  labs = "P,p@p.test,1,DIC;optics\nQ,q@q.test,1,optics\n"
+  var plan = Plan.new(inputs.read_cruise(files_with("A,1010,optics,5,\nA,1029,DIC,5,\n", labs)))
+  plan.assign(plan.cruise.requests.by_id.id_at(0), plan.cruise.labs.by_id.id_at(0))
+  complete(edit plan)
+  expect lab_names(plan) == ["P", "-"]
+}
