@@ -1,7 +1,22 @@
 // These tests run the real main on a simulated machine.
-import server/scenarios { CommandResult, run_command }
+import server/scenarios { CommandResult, run_command, remove_file }
+import ./fixtures { files_with }
 
 fn with_tool(scene: fn()) { scenarios.run(main, autostart: false, scene) }
+
+// Runs a scene with a cruise in the folder c.
+fn with_cruise(requests: Str, scene: fn()) {
+  given = files_with(requests)
+  files: [(Str, [u8])] = [
+    ("c/analyses.csv", given.analyses),
+    ("c/labs.csv", given.labs),
+    ("c/bottles.csv", given.bottles),
+    ("c/requests.csv", given.requests),
+  ]
+  scenarios.run(main, autostart: false, files: files, scene)
+}
+
+const usual_requests = "Ann,1029,DIC,500,\nBo,1032,nutrients,12.5,\n"
 
 test "label adds check digits" with scenarios {
   with_tool(() => {
@@ -23,5 +38,43 @@ test "check rejects a mistyped identifier, and suggests corrections" with scenar
       exit_code: 1,
       stdout: "5727 has the wrong check digit; one-digit corrections: 4727 5127 5797 5724\n5724 is valid\n",
     }
+  })
+}
+
+test "plan shows the assignments and each lab's load" with scenarios {
+  with_cruise(usual_requests, () => {
+    stdout = """
+      sample  analysis     mL  investigator  lab
+      1029    DIC         500  Ann           Kiel
+      1032    nutrients  12.5  Bo            Bergen
+
+      lab     samples  capacity
+      Bergen        1         2
+      Kiel          1         2
+
+      """
+    expect run_command("plan c") == CommandResult { stdout }
+  })
+}
+
+test "plan exits with 3 if a request is unmet" with scenarios {
+  with_cruise("Ann,1010,optics,5,\n", () => {
+    result = run_command("plan c")
+    expect result.exit_code == 3
+    expect result.stderr
+      == "manifests: requests.csv:2: optics on 1010 for Ann is unmet: no lab accepts that analysis\n"
+  })
+}
+
+test "plan exits with 1 for a mistake, and with 2 for a missing file" with scenarios {
+  with_cruise("Ann,5724,DIC,5,\n", () => {
+    expect run_command("plan c") == CommandResult {
+      exit_code: 1,
+      stderr: "manifests: requests.csv:2: sample 5724 isn't in bottles.csv\n",
+    }
+
+    remove_file("c/labs.csv")
+    expect run_command("plan c")
+      == CommandResult { exit_code: 2, stderr: "manifests: c/labs.csv: no such file or folder\n" }
   })
 }
