@@ -1,5 +1,6 @@
 // All that is known before anything is assigned: the bottles, samples, labs and requests.
 import idmap { Id, IdMap, NamedIdMap }
+import smtp
 import unicode
 import ./sample_id { SampleId }
 import ./sheet { Quantity }
@@ -13,7 +14,7 @@ pub data Sample { identifier: SampleId, bottle: Id<Bottle>, container: Text }
 
 pub data Analysis { name: Text, is_destructive: Bool }
 
-pub data Lab { name: Text, email: Text, capacity: Size, accepts: List<Text> }
+pub data Lab { name: Text, email: smtp.Address, capacity: Size, accepts: List<Text> }
 
 pub data Request {
   line: Int,

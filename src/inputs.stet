@@ -56,11 +56,8 @@ fn Analyses.named(self, name: Str) -> Analysis {
 
 fn add_lab(edit cruise: Cruise, analyses: Analyses, row: Row) {
   name = row.text("lab")
-  email = row.text("email")
-  if smtp.Address.parse(email) is none {
-    fail BadRow { why: "\"{email}\" isn't one email address" }
-  }
-
+  typed = row.text("email")
+  email = smtp.Address.parse(typed) else fail BadRow { why: "\"{typed}\" isn't one email address" }
   capacity = parse_count(row.text("capacity"))
     else fail BadRow { why: "capacity should be a whole number of samples" }
 

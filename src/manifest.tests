@@ -1,0 +1,53 @@
+import ./fixtures { files_with }
+import ./inputs { Files }
+import ./planner
+
+fn manifest_for(lab: Str, files: Files) -> Manifest {
+  var plan = Plan.new(inputs.read_cruise(files))
+  planner.complete(edit plan)
+  Manifest.of(plan, plan.cruise.find_lab(lab) else panic("no such lab"))
+}
+
+fn mail_for(lab: Str, requests: Str, revision: Int) -> smtp.Mail {
+  sender = smtp.Address.parse("chief@ship.test") else panic("that's an address")
+  manifest_for(lab, files_with(requests)).mail(sender, "AT42", revision)
+}
+
+test "a lab's mail lists its own samples, in the order of the log" {
+  requests = "Ann,1041,DIC,500,\nBo,1032,salinity,200,\nZoë,1029,DIC,12.5,\nBo,1041,nutrients,5,\n"
+  mail = mail_for("Kiel", requests, revision: 1)
+  expect mail.to[0].address.as_str() == "k@kiel.test"
+  expect mail.subject == "Cruise AT42: sample manifest for Kiel"
+  expect mail.text == """
+    This is the sample manifest for Kiel, from cruise AT42.
+
+    You are assigned 2 samples, for 3 analyses. Please do only what is listed,
+    and take no more than the volume given. The same table is attached.
+
+    sample  station  cast  bottle  depth_m  container     analysis   destructive  volume_ml  investigator
+    1029    7        1     1          1500  500 mL glass  DIC        yes               12.5  Zoë
+    1041    8        1     1           200  amber vial    DIC        yes                500  Ann
+    1041    8        1     1           200  amber vial    nutrients  yes                  5  Bo
+
+    """
+  expect mail.attachments[0].bytes.utf8_lossy()
+    == [
+      "\u{feff}sample,station,cast,bottle,depth_m,container,analysis,destructive,volume_ml,investigator\r\n",
+      "1029,7,1,1,1500,500 mL glass,DIC,yes,12.5,Zoë\r\n",
+      "1041,8,1,1,200,amber vial,DIC,yes,500,Ann\r\n",
+      "1041,8,1,1,200,amber vial,nutrients,yes,5,Bo\r\n",
+    ].join("")
+}
+
+test "a revision says that it replaces the earlier ones, even if it's empty" {
+  mail = mail_for("Kiel", "Bo,1032,salinity,200,\n", revision: 2)
+  expect mail.subject == "Cruise AT42: sample manifest for Kiel (revision 2)"
+  expect mail.text.ends_with("replaces all earlier ones.\n\nNo samples are assigned to you.\n")
+}
+
+test "a spreadsheet won't drop an identifier's zeros, or run a cell as a formula" {
+  bottles = "sample,station,bottle,depth_m,bottle_ml,container\n005724,3-4,2,5,90,=1+1\n"
+  files = Files { ..files_with("Ann,005724,salinity,5,\n"), bottles }
+  expect csv.rows(manifest_for("Bergen", files).spreadsheet(), ',')[1]
+    == ["'005724", "'3-4", "", "2", "5", "'=1+1", "salinity", "no", "5", "Ann"]
+}
