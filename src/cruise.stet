@@ -78,3 +78,7 @@ fn request_key(sample: Id<Sample>, analysis: Str, investigator: Str) -> (Id<Samp
 }
 
 pub fn Cruise.find_lab(self, name: Str) -> Id<Lab>? { @labs.find(unicode.name_key(name)) }
+
+pub fn Cruise.find_request(self, sample: Str, analysis: Str, investigator: Str) -> Id<Request>? {
+  @requests.find(request_key(try @samples.find(sample), analysis, investigator))
+}

@@ -5,6 +5,7 @@ import printf
 import ./inputs
 import ./plan { Plan }
 import ./planner
+import ./record { Record }
 import ./report
 import ./sample_id
 import ./sheet { Mistakes }
@@ -60,7 +61,19 @@ fn check(identifiers: [Text]) -> Outcome {
   if identifiers.all(typed => sample_id.is_valid(typed)) { :done } else { :mistakes }
 }
 
-fn make_plan(folder: Path) -> Plan {
+fn load_record(folder: Path) -> Record {
+  saved = io.read("{folder}/{record.file_name}") catch io.Error { reason: :missing, .. } {
+    return Record.new()
+  }
+
+  Record.decode(saved)
+}
+
+fn make_plan(folder: Path, mailed: Record) -> Plan {
+  claim if succeeds {
+    every promise in mailed.promises { record.is_kept(promise, result) }
+  }
+
   files = inputs.Files {
     analyses: io.read_text("{folder}/analyses.csv"),
     labs: io.read_text("{folder}/labs.csv"),
@@ -68,13 +81,13 @@ fn make_plan(folder: Path) -> Plan {
     requests: io.read_text("{folder}/requests.csv"),
   }
 
-  var plan = Plan.new(inputs.read_cruise(files))
+  var plan = mailed.promised_plan(inputs.read_cruise(files))
   planner.complete(edit plan)
   plan
 }
 
 fn show_plan(folder: Path) -> Outcome {
-  plan = make_plan(folder)
+  plan = make_plan(folder, load_record(folder))
   io.write_stdout(report.tables(plan))
 
   unmet = report.unmet(plan)

@@ -8,6 +8,9 @@ import ./sheet { Quantity }
 
 // Assigns the requests that can be met, earliest first. What is already assigned stays where it is.
 pub fn complete(edit plan: Plan) {
+  claim every request, lab in old plan.assignments { plan.assignments.get(request) == lab }
+  claim identical(plan.cruise, old plan.cruise)
+
   draft = search(plan)
   for sample in plan.cruise.samples.by_id.ids() {
     for (request, lab) in draft.placed(sample) {

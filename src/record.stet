@@ -1,0 +1,104 @@
+// What the labs have been told. A lab may act on its manifest at once, so an assignment that has
+// been mailed has to stay in every later plan, however the files are edited.
+import json { Json }
+import ./cruise { Cruise }
+import ./plan { Plan, Refusal }
+import ./sheet { Mistakes, Quantity, quantity_text }
+
+pub const file_name = "mailed.json"
+
+// An assignment, by names that mean the same in every run.
+pub data Promise {
+  lab: Text,
+  sample: Text,
+  analysis: Text,
+  investigator: Text,
+  volume_ml: Quantity,
+  is_destructive: Bool,
+}
+
+pub type Record { pub readonly promises: List<Promise> = [] }
+
+pub Record is Json { is_saved = true }
+
+pub fn Record.new() -> Record { Record {} }
+
+pub fn Record.decode(saved: [u8]) -> Record {
+  json.decode_saved<Record>(saved) catch e {
+    fail Mistakes { messages: ["{file_name} is damaged: {e}"] }
+  }
+}
+
+// Promises every assignment of a plan that began as `promised_plan`.
+pub fn Record.promise(edit self, plan: Plan) {
+  cruise = plan.cruise
+  @promises = plan.assignments.map((id, lab) => {
+    request = cruise.requests.at(id)
+    Promise {
+      lab: cruise.labs.at(lab).name,
+      sample: cruise.samples.at(request.sample).identifier,
+      analysis: request.analysis.name,
+      investigator: request.investigator,
+      volume_ml: request.volume,
+      is_destructive: request.analysis.is_destructive,
+    }
+  })
+}
+
+pub spec fn is_kept(promise: Promise, plan: Plan) -> Bool {
+  plan.cruise.find_request(promise.sample, promise.analysis, promise.investigator) is some(id)
+    and plan.cruise.find_lab(promise.lab) is some(lab)
+    and plan.assignments.get(id) == lab
+    and plan.cruise.requests.get(id) is some(request)
+    and request.volume == promise.volume_ml
+    and request.analysis.is_destructive == promise.is_destructive
+}
+
+// Returns a plan of just the promises. Fails if the files no longer allow all of them.
+pub fn Record.promised_plan(self, take cruise: Cruise) -> Plan {
+  claim if succeeds {
+    every promise in @promises { is_kept(promise, result) }
+  }
+
+  var plan = Plan.new(cruise), messages = List<Text>()
+  for at, promise in @promises {
+    invariant if messages.is_empty() {
+      every kept in @promises[..at] { is_kept(kept, plan) }
+    }
+
+    keep(promise, edit plan) catch conflict {
+      wish = "{promise.analysis} on {promise.sample} for {promise.investigator}"
+      messages.push("{file_name}: {wish} is promised to {promise.lab}, but {conflict.why}")
+    }
+  }
+
+  if not messages.is_empty() { fail Mistakes { messages } }
+  plan
+}
+
+data Conflict { why: Text }
+
+fn keep(promise: Promise, edit plan: Plan) {
+  lab = plan.cruise.find_lab(promise.lab) else fail Conflict { why: "that lab is no longer listed" }
+  id = plan.cruise.find_request(promise.sample, promise.analysis, promise.investigator)
+    else fail Conflict { why: "it's no longer requested" }
+
+  request = plan.cruise.requests.at(id)
+  if request.volume != promise.volume_ml {
+    fail Conflict { why: "its volume was {quantity_text(promise.volume_ml)} mL then" }
+  }
+
+  if request.analysis.is_destructive != promise.is_destructive {
+    fail Conflict { why: "whether it's destructive has changed" }
+  }
+
+  plan.assign(id, lab) catch refusal { fail Conflict { why: explain(refusal) } }
+}
+
+table explain(refusal: Refusal) -> Str {
+  :already_assigned    => "it's promised twice"
+  :not_accepted        => "the files no longer let that lab do it"
+  :too_little_water(_) => "its bottle no longer holds enough"
+  :destroyed_at(_)     => "another lab is to destroy the sample"
+  :no_room             => "that lab's capacity is now too small"
+}

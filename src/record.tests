@@ -1,0 +1,54 @@
+import ./fixtures { files_with }
+import ./inputs { Files }
+import ./planner
+
+const mailed = "Ann,1010,nutrients,600,\n"
+
+fn Record.full_plan(self, files: Files) -> Plan {
+  var plan = @promised_plan(inputs.read_cruise(files))
+  planner.complete(edit plan)
+  plan
+}
+
+// Bergen is promised the one request in `mailed`.
+fn first_record() -> Record {
+  var record = Record.new()
+  record.promise(record.full_plan(files_with(mailed)))
+  Record.decode(json.encode(record))
+}
+
+fn conflict_with(files: Files) -> Text {
+  _ = first_record().full_plan(files) catch e {
+    return e.messages.join("\n")
+      .trim_prefix("mailed.json: nutrients on 1010 for Ann is promised to Bergen, but ")
+  }
+
+  "none"
+}
+
+test "a promise outranks new requests for its sample and for its water" {
+  var record = first_record()
+  requests = "Bo,1010,DIC,5,\nBo,1029,DIC,500,\nBo,1032,DIC,5,\nANN,1010,Nutrients,600.0,\n"
+  record.promise(record.full_plan(files_with(requests)))
+  expect record.promises.map(promise => "{promise.sample} {promise.lab}")
+    == ["1010 Bergen", "1032 Kiel"]
+}
+
+test "files that would break a promise are refused" {
+  usual = files_with(mailed)
+  expect conflict_with(usual) == "none"
+  expect conflict_with(files_with("")) == "it's no longer requested"
+  expect conflict_with(files_with("Ann,1010,nutrients,5,\n")) == "its volume was 600 mL then"
+  expect conflict_with(files_with("Ann,1010,nutrients,600,Kiel\n"))
+    == "the files no longer let that lab do it"
+  expect conflict_with(files_with(mailed, "Kiel,k@kiel.test,2,nutrients"))
+    == "that lab is no longer listed"
+  expect conflict_with(files_with(mailed, "Bergen,b@bergen.test,0,nutrients"))
+    == "that lab's capacity is now too small"
+  expect conflict_with(Files { ..usual, analyses: usual.analyses.replace("yes", "no") })
+    == "whether it's destructive has changed"
+  expect conflict_with(Files { ..usual, bottles: usual.bottles.replace("1000", "599") })
+    == "its bottle no longer holds enough"
+}
+
+expect Record.decode(`{"promises":[{"lab":`) fails Mistakes { .. }
