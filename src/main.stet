@@ -1,11 +1,13 @@
 // The command line: it reads the arguments, runs a command and chooses the exit code.
 import cli
+import error
 import io
 import printf
-import ./inputs
-import ./plan { Plan }
-import ./planner
-import ./record { Record }
+import settings
+import smtp
+import server/mail
+import ./folder { load_record, make_plan }
+import ./mailer
 import ./report
 import ./sample_id
 import ./sheet { Mistakes }
@@ -14,19 +16,30 @@ import ./sheet { Mistakes }
 data Options { command: Command }
 
 type Command =
-  | label(numbers: Words)      // add a check digit to each number
-  | check(identifiers: Words)  // check identifiers, and suggest corrections
-  | plan(folder: cli.File)     // show which lab would get which samples
+  | label(numbers: Words)         // add a check digit to each number
+  | check(identifiers: Words)     // check identifiers, and suggest corrections
+  | plan(folder: cli.File)        // show which lab would get which samples
+  | send(folder: cli.File, Send)  // mail each lab its manifest, unless it's up to date
 
 type Words = List<Text> where it.size > 0
 
+data Send {
+  cruise: Text,   // the cruise's name, for the mails
+  from: Text,     // the sender's email address
+  partial: Bool,  // send even though some requests are unmet
+  dry_run: Bool,  // print the mails, and send nothing
+  no_tls: Bool,   // the relay is on this machine, and has no TLS
+} where not cruise.is_blank(), "--cruise can't be blank"
+
 Options is cli.Cli { command as "COMMAND" }
+Send is cli.Cli { cruise as "--cruise NAME", from as "--from ADDRESS" }
 
 table Outcome | exit_code: u8 {
   done        | 0
   mistakes    | 1
   cannot_run  | 2
   unmet       | 3
+  not_sent    | 4
 }
 
 fn complain(message: Str) {
@@ -61,31 +74,6 @@ fn check(identifiers: [Text]) -> Outcome {
   if identifiers.all(typed => sample_id.is_valid(typed)) { :done } else { :mistakes }
 }
 
-fn load_record(folder: Path) -> Record {
-  saved = io.read("{folder}/{record.file_name}") catch io.Error { reason: :missing, .. } {
-    return Record.new()
-  }
-
-  Record.decode(saved)
-}
-
-fn make_plan(folder: Path, mailed: Record) -> Plan {
-  claim if succeeds {
-    every promise in mailed.promises { record.is_kept(promise, result) }
-  }
-
-  files = inputs.Files {
-    analyses: io.read_text("{folder}/analyses.csv"),
-    labs: io.read_text("{folder}/labs.csv"),
-    bottles: io.read_text("{folder}/bottles.csv"),
-    requests: io.read_text("{folder}/requests.csv"),
-  }
-
-  var plan = mailed.promised_plan(inputs.read_cruise(files))
-  planner.complete(edit plan)
-  plan
-}
-
 fn show_plan(folder: Path) -> Outcome {
   plan = make_plan(folder, load_record(folder))
   io.write_stdout(report.tables(plan))
@@ -95,11 +83,65 @@ fn show_plan(folder: Path) -> Outcome {
   if unmet.is_empty() { :done } else { :unmet }
 }
 
+fn open_relay(no_tls: Bool) -> mail.Relay {
+  // This also refuses the library's SMTP=log, under which mails that never left would be recorded.
+  _ = settings.peer("SMTP") else fail error.other("set SMTP to the mail relay's HOST:PORT")
+
+  relay = if no_tls { mail.relay_plain("SMTP") } else { mail.relay("SMTP") }
+  if settings.has("SMTP_LOGIN") { relay.with_login_from_env("SMTP_LOGIN") } else { relay }
+}
+
+fn send(folder: Path, options: Send) -> Outcome {
+  claim if options.dry_run { mail.try_send_smtp_if never called and io.save never called }
+
+  sender = smtp.Address.parse(options.from) else fail error.other("--from isn't an email address")
+  _lock = io.lock("{folder}/")
+  var mailed = load_record(folder)
+  plan = make_plan(folder, mailed)
+
+  unmet = report.unmet(plan)
+  for line in unmet { complain(line) }
+  if not unmet.is_empty() and not options.partial {
+    complain("nothing was sent; to send without the unmet requests, add --partial")
+    return :unmet
+  }
+
+  letters = mailer.letters_due(plan, mailed, sender, options.cruise)
+  if letters.is_empty() { Console.print("no lab needs a new manifest") }
+  if options.dry_run {
+    for letter in letters { io.write_stdout(letter.preview()) }
+    return :done
+  }
+
+  relay = open_relay(options.no_tls)
+  var outcome = Outcome.done
+  for letter in letters {
+    match mailer.deliver(relay, letter, plan, edit mailed, folder) {
+      :done(_) => Console.print("sent {letter.summary}")
+      :give_up(e, _) | :retry(e) => {
+        complain("didn't send {letter.summary}: {e}")
+        outcome = :not_sent
+      }
+      :outcome_unknown(e) => {
+        complain("may not have sent {letter.summary}: {e}")
+        outcome = :not_sent
+      }
+      :busy(e) => {
+        complain("didn't send {letter.summary}, or any after it: {e}")
+        return :not_sent
+      }
+    }
+  }
+
+  outcome
+}
+
 fn run(command: Command) -> Outcome {
   match command {
     :label(numbers) => label(numbers)
     :check(identifiers) => check(identifiers)
     :plan(folder) => show_plan(folder.path())
+    :send(folder, options) => send(folder.path(), options)
   }
 }
 
@@ -110,6 +152,10 @@ fn main() -> u8 {
       Mistakes(mistakes) => {
         for message in mistakes.messages { complain(message) }
         Outcome.mistakes
+      }
+      error.Error(_) | settings.Invalid(_) => {
+        complain("{failure}")
+        Outcome.cannot_run
       }
       io.Error(e) => {
         complain(e.unquoted())

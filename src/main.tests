@@ -1,5 +1,9 @@
 // These tests run the real main on a simulated machine.
-import server/scenarios { CommandResult, run_command, remove_file }
+import tasks
+import server/scenarios {
+  CommandResult, checkpoint, mail_relay_address, read_file, remove_file, run_command, set_peer,
+  write_file,
+}
 import ./fixtures { files_with }
 
 fn with_tool(scene: fn()) { scenarios.run(main, autostart: false, scene) }
@@ -13,7 +17,13 @@ fn with_cruise(requests: Str, scene: fn()) {
     ("c/bottles.csv", given.bottles),
     ("c/requests.csv", given.requests),
   ]
-  scenarios.run(main, autostart: false, files: files, scene)
+  scenarios.run(
+    main,
+    autostart: false,
+    settings: ["SMTP={mail_relay_address("smtp")}"],
+    files: files,
+    scene,
+  )
 }
 
 const usual_requests = "Ann,1029,DIC,500,\nBo,1032,nutrients,12.5,\n"
@@ -76,5 +86,121 @@ test "plan exits with 1 for a mistake, and with 2 for a missing file" with scena
     remove_file("c/labs.csv")
     expect run_command("plan c")
       == CommandResult { exit_code: 2, stderr: "manifests: c/labs.csv: no such file or folder\n" }
+  })
+}
+
+const send_command = "send c --cruise AT42 --from chief@ship.test"
+const sent_to_bergen = "sent revision 1 to Bergen <b@bergen.test>, with 1 sample\n"
+const sent_to_kiel = "sent revision 1 to Kiel <k@kiel.test>, with 1 sample\n"
+
+fn set_requests(requests: Str) { write_file("c/requests.csv", files_with(requests).requests) }
+
+test "send mails each lab its own samples, once" with scenarios {
+  with_cruise(usual_requests, () => {
+    since = checkpoint()
+    expect run_command(send_command) == CommandResult { stdout: sent_to_bergen + sent_to_kiel }
+    expect run_command(send_command) == CommandResult { stdout: "no lab needs a new manifest\n" }
+
+    expect since.outgoing_calls("MAIL").size == 2
+    to_kiel = since.outgoing_calls("MAIL k@kiel.test")[0]
+    expect to_kiel.header("subject") == "Cruise AT42: sample manifest for Kiel"
+    expect to_kiel.body.contains("1029") and not to_kiel.body.contains("1032")
+    to_bergen = since.outgoing_calls("MAIL b@bergen.test")[0]
+    expect to_bergen.body.contains("1032") and not to_bergen.body.contains("1029")
+  })
+}
+
+test "only a lab whose manifest or address has changed gets a revision" with scenarios {
+  with_cruise(usual_requests, () => {
+    expect run_command(send_command).exit_code == 0
+    set_requests("Cy,1041,DIC,5,\n" + usual_requests)
+    expect run_command(send_command).stdout
+      == "sent revision 2 to Kiel <k@kiel.test>, with 2 samples\n"
+
+    write_file("c/labs.csv", files_with("").labs.replace("b@", "new@"))
+    expect run_command(send_command).stdout
+      == "sent revision 2 to Bergen <new@bergen.test>, with 1 sample\n"
+  })
+}
+
+test "send waits for --partial if a request is unmet, and skips a lab with no samples"
+    with scenarios {
+  with_cruise("Ann,1029,DIC,500,\nAnn,1010,optics,5,\n", () => {
+    since = checkpoint()
+    expect run_command(send_command).exit_code == 3
+    expect since.outgoing_calls("MAIL").is_empty()
+
+    result = run_command("{send_command} --partial")
+    expect result.exit_code == 0 and result.stdout == sent_to_kiel
+    expect result.stderr.contains("optics on 1010 for Ann is unmet")
+  })
+}
+
+test "a dry run prints the mails, and neither sends nor saves" with scenarios {
+  with_cruise(usual_requests, () => {
+    since = checkpoint()
+    result = run_command("{send_command} --dry-run")
+    expect result.exit_code == 0
+    expect result.stdout.starts_with("would send revision 1 to Bergen <b@bergen.test>")
+    expect result.stdout.contains("Subject: Cruise AT42: sample manifest for Kiel\n")
+    expect since.outgoing_calls("MAIL").is_empty() and read_file("c/mailed.json") is none
+  })
+}
+
+test "a relay that is down or badly set commits nobody to anything" with scenarios {
+  with_cruise(usual_requests, () => {
+    set_peer("smtp", :down)
+    expect run_command(send_command).exit_code == 4
+    expect run_command("SMTP=log {send_command}").exit_code == 2
+    expect run_command("send c --cruise AT42 --from chief").exit_code == 2
+    expect read_file("c/mailed.json") is none
+  })
+}
+
+test "a mail that may not have arrived is kept to, and is sent again" with scenarios {
+  with_cruise("Ann,1029,DIC,500,\n", () => {
+    set_peer("smtp", :drop)
+    result = run_command(send_command)
+    expect result.exit_code == 4 and result.stderr.contains("may not have sent revision 1 to Kiel")
+
+    set_peer("smtp", :ok)
+    set_requests("Bo,1029,nutrients,5,Bergen\nAnn,1029,DIC,500,\n")
+    expect run_command("{send_command} --partial").stdout == sent_to_kiel
+  })
+}
+
+test "a damaged record stops everything, and isn't replaced" with scenarios {
+  with_cruise(usual_requests, () => {
+    write_file("c/mailed.json", "[")
+    result = run_command(send_command)
+    expect result.exit_code == 1 and result.stderr.contains("mailed.json is damaged")
+    expect read_file("c/mailed.json") == "["
+  })
+}
+
+test "two sends at once mail each lab once" with scenarios {
+  with_cruise(usual_requests, () => {
+    since = checkpoint()
+    results = simulate(only: [], () => tasks.map_index(2, _ => run_command(send_command)))
+    expect results.all(result => result.exit_code == 0)
+    expect since.outgoing_calls("MAIL").size == 2
+  })
+}
+
+test "whatever fails, and though the requests then change, just one lab is told to destroy a sample"
+    with scenarios {
+  with_cruise("Ann,1029,DIC,500,\nCy,1032,salinity,5,\n", () => {
+    since = checkpoint()
+    _ = simulate(() => run_command(send_command))
+
+    // From scratch, this first request would take the sample to Bergen.
+    set_requests("Bo,1029,nutrients,5,Bergen\nAnn,1029,DIC,500,\nCy,1032,salinity,5,\n")
+    expect run_command("{send_command} --partial").exit_code == 0
+
+    to_bergen = since.outgoing_calls("MAIL b@bergen.test")
+    to_kiel = since.outgoing_calls("MAIL k@kiel.test")
+    expect to_bergen.any(call => call.body.contains("1029"))
+      != to_kiel.any(call => call.body.contains("1029"))
+    expect to_bergen.any(call => call.body.contains("1032"))
   })
 }

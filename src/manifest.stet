@@ -1,6 +1,8 @@
 // One lab's part of a plan, and the mail that tells the lab about it.
+import codec
 import csv
 import idmap { Id }
+import sha256
 import smtp
 import unicode
 import ./cruise { Bottle, Lab, Request, Sample }
@@ -89,6 +91,11 @@ pub fn Manifest.spreadsheet(self) -> Text {
   var writer = csv.Writer.for_people(',', Column.all.map(column => column.format))
   for row in @rows() { writer.write_row(row) }
   "\u{feff}{writer.take_text()}"  // Excel needs this mark to read the file as UTF-8.
+}
+
+// Returns a digest that changes if the lab has to be told anything new, or at a new address.
+pub fn Manifest.fingerprint(self, cruise_name: Str) -> Text {
+  codec.hex(sha256.sha256("{cruise_name}\n{@lab.email.as_str()}\n{@spreadsheet()}"))
 }
 
 fn Manifest.letter(self, cruise_name: Str, revision: Int) -> Text {

@@ -1,6 +1,7 @@
 // What the labs have been told. A lab may act on its manifest at once, so an assignment that has
 // been mailed has to stay in every later plan, however the files are edited.
 import json { Json }
+import unicode
 import ./cruise { Cruise }
 import ./plan { Plan, Refusal }
 import ./sheet { Mistakes, Quantity, quantity_text }
@@ -17,11 +18,19 @@ pub data Promise {
   is_destructive: Bool,
 }
 
-pub type Record { pub readonly promises: List<Promise> = [] }
+// The latest manifest that a lab may have received. It's confirmed once the relay has accepted it.
+pub data Mailing { revision: Int, fingerprint: Text, is_confirmed: Bool = false }
+
+pub type Record {
+  pub readonly promises: List<Promise> = [],
+  mailings: Map<Text, Mailing> = Map(),  // by the key of the lab's name
+}
 
 pub Record is Json { is_saved = true }
 
 pub fn Record.new() -> Record { Record {} }
+
+pub fn Record.encode(self) -> Text { json.pretty(json.encode(self)) + "\n" }
 
 pub fn Record.decode(saved: [u8]) -> Record {
   json.decode_saved<Record>(saved) catch e {
@@ -43,6 +52,12 @@ pub fn Record.promise(edit self, plan: Plan) {
       is_destructive: request.analysis.is_destructive,
     }
   })
+}
+
+pub fn Record.latest_mailing(self, lab: Str) -> Mailing? { @mailings.get(unicode.name_key(lab)) }
+
+pub fn Record.note_mailing(edit self, lab: Str, mailing: Mailing) {
+  @mailings[unicode.name_key(lab)] = mailing
 }
 
 pub spec fn is_kept(promise: Promise, plan: Plan) -> Bool {

@@ -14,7 +14,7 @@ fn Record.full_plan(self, files: Files) -> Plan {
 fn first_record() -> Record {
   var record = Record.new()
   record.promise(record.full_plan(files_with(mailed)))
-  Record.decode(json.encode(record))
+  Record.decode(record.encode())
 }
 
 fn conflict_with(files: Files) -> Text {

@@ -1,0 +1,36 @@
+// The files in a cruise's folder.
+import io
+import ./inputs
+import ./plan { Plan }
+import ./planner
+import ./record { Record }
+
+pub fn load_record(folder: Path) -> Record {
+  saved = io.read("{folder}/{record.file_name}") catch io.Error { reason: :missing, .. } {
+    return Record.new()
+  }
+
+  Record.decode(saved)
+}
+
+// The caller has to hold the folder's lock, from before it loaded the record.
+pub fn save_record(folder: Path, mailed: Record) {
+  io.save("{folder}/{record.file_name}", mailed.encode())
+}
+
+pub fn make_plan(folder: Path, mailed: Record) -> Plan {
+  claim if succeeds {
+    every promise in mailed.promises { record.is_kept(promise, result) }
+  }
+
+  files = inputs.Files {
+    analyses: io.read_text("{folder}/analyses.csv"),
+    labs: io.read_text("{folder}/labs.csv"),
+    bottles: io.read_text("{folder}/bottles.csv"),
+    requests: io.read_text("{folder}/requests.csv"),
+  }
+
+  var plan = mailed.promised_plan(inputs.read_cruise(files))
+  planner.complete(edit plan)
+  plan
+}

@@ -1,0 +1,68 @@
+// Works out which labs need a mail, and sends each one without ever getting ahead of the record.
+import error
+import smtp
+import server/mail
+import ./folder { save_record }
+import ./manifest { Manifest }
+import ./plan { Plan }
+import ./record { Mailing, Record }
+
+pub data Letter { lab: Text, mailing: Mailing, mail: smtp.Mail, summary: Text }
+
+// Returns a letter for each lab that isn't known to have its current manifest.
+pub fn letters_due(
+  plan: Plan,
+  mailed: Record,
+  sender: smtp.Address,
+  cruise_name: Str,
+) -> List<Letter> {
+  plan.cruise.labs.by_id.ids().filter_map(id => {
+    manifest = Manifest.of(plan, id)
+    lab = manifest.lab
+    fingerprint = manifest.fingerprint(cruise_name)
+    revision =
+      try revision_due(mailed.latest_mailing(lab.name), fingerprint, manifest.entries.is_empty())
+    samples = manifest.sample_count().with_noun("sample", "samples")
+    Letter {
+      lab: lab.name,
+      mailing: Mailing { revision, fingerprint },
+      mail: manifest.mail(sender, cruise_name, revision),
+      summary: "revision {revision} to {lab.name} <{lab.email.as_str()}>, with {samples}",
+    }
+  })
+}
+
+fn revision_due(latest: Mailing?, fingerprint: Str, is_empty: Bool) -> Int? {
+  mailing = latest else return if is_empty { none } else { 1 }
+  if mailing.fingerprint != fingerprint { return mailing.revision + 1 }
+  if mailing.is_confirmed { none } else { mailing.revision }
+}
+
+pub fn Letter.preview(self) -> Text {
+  "would send {@summary}\nSubject: {@mail.subject}\n\n{@mail.text}\n"
+}
+
+// The plan is saved at the last moment before the mail can leave. So no lab is told what the record
+// lacks, and a relay that can't be reached commits nobody to anything. It's the whole plan that is
+// saved, so that a run that is cut short is finished later with the same one.
+pub fn deliver(
+  relay: mail.Relay,
+  letter: Letter,
+  plan: Plan,
+  edit mailed: Record,
+  folder: Path,
+) -> error.Verdict<Text> {
+  verdict = mail.try_send_smtp_if(relay, "", copy letter.mail, mail.Options {}, confirm: () => {
+    mailed.promise(plan)
+    mailed.note_mailing(letter.lab, letter.mailing)
+    save_record(folder, mailed) catch e { fail error.other("the record can't be saved: {e}") }
+    true
+  })
+
+  if verdict is :done(_) {
+    mailed.note_mailing(letter.lab, Mailing { ..letter.mailing, is_confirmed: true })
+    save_record(folder, mailed)
+  }
+
+  verdict
+}
