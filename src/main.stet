@@ -6,7 +6,7 @@ import printf
 import settings
 import smtp
 import server/mail
-import ./folder { load_record, make_plan }
+import ./folder { load_record, make_plan, save_record }
 import ./mailer
 import ./report
 import ./sample_id
@@ -16,10 +16,11 @@ import ./sheet { Mistakes }
 data Options { command: Command }
 
 type Command =
-  | label(numbers: Words)         // add a check digit to each number
-  | check(identifiers: Words)     // check identifiers, and suggest corrections
-  | plan(folder: cli.File)        // show which lab would get which samples
+  | label(numbers: Words)  // add a check digit to each number
+  | check(identifiers: Words)  // check identifiers, and suggest corrections
+  | plan(folder: cli.File)  // show which lab would get which samples
   | send(folder: cli.File, Send)  // mail each lab its manifest, unless it's up to date
+  | release(folder: cli.File, lab: Text, samples: List<Text>)  // take samples back from a lab
 
 type Words = List<Text> where it.size > 0
 
@@ -136,12 +137,22 @@ fn send(folder: Path, options: Send) -> Outcome {
   outcome
 }
 
+fn release(folder: Path, lab: Str, samples: [Text]) -> Outcome {
+  _lock = io.lock("{folder}/")
+  var mailed = load_record(folder)
+  count = mailed.release(lab, samples)
+  save_record(folder, mailed)
+  Console.print("released {count.with_noun("assignment", "assignments")}")
+  :done
+}
+
 fn run(command: Command) -> Outcome {
   match command {
     :label(numbers) => label(numbers)
     :check(identifiers) => check(identifiers)
     :plan(folder) => show_plan(folder.path())
     :send(folder, options) => send(folder.path(), options)
+    :release(folder, lab, samples) => release(folder.path(), lab, samples)
   }
 }
 

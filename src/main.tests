@@ -1,8 +1,8 @@
 // These tests run the real main on a simulated machine.
 import tasks
 import server/scenarios {
-  CommandResult, checkpoint, mail_relay_address, read_file, remove_file, run_command, set_peer,
-  write_file,
+  CommandResult, check_all_or_nothing, check_concurrent, checkpoint, mail_relay_address, read_file,
+  remove_file, run_command, set_peer, write_file,
 }
 import ./fixtures { files_with }
 
@@ -202,5 +202,49 @@ test "whatever fails, and though the requests then change, just one lab is told 
     expect to_bergen.any(call => call.body.contains("1029"))
       != to_kiel.any(call => call.body.contains("1029"))
     expect to_bergen.any(call => call.body.contains("1032"))
+  })
+}
+
+test "a mailed sample goes to another lab only after it's released" with scenarios {
+  with_cruise(usual_requests, () => {
+    expect run_command(send_command).exit_code == 0
+    set_requests("Ann,1029,DIC,500,\nBo,1032,nutrients,12.5,Kiel\n")
+    refused = run_command(send_command)
+    expect refused.exit_code == 1 and refused.stderr.contains("is promised to Bergen")
+
+    expect run_command("release c Bergen 1023").stderr.contains("1023 has the wrong check digit")
+    expect run_command("release c Bergen 1032")
+      == CommandResult { stdout: "released 1 assignment\n" }
+    expect run_command(send_command).stdout == """
+      sent revision 2 to Bergen <b@bergen.test>, with 0 samples
+      sent revision 2 to Kiel <k@kiel.test>, with 2 samples
+
+      """
+  })
+}
+
+test "a released sample that returns to its lab is promised again" with scenarios {
+  with_cruise(usual_requests, () => {
+    expect run_command(send_command).exit_code == 0
+    expect run_command("release c Kiel").exit_code == 0
+    expect run_command(send_command).stdout == sent_to_kiel.replace("revision 1", "revision 2")
+
+    set_requests("Bo,1032,nutrients,12.5,\n")
+    expect run_command("plan c").stderr.contains("DIC on 1029 for Ann is promised to Kiel")
+  })
+}
+
+test "a release happens completely or not at all" with scenarios {
+  with_cruise(usual_requests, () => {
+    expect run_command(send_command).exit_code == 0
+    check_all_or_nothing("release c Kiel")
+  })
+}
+
+test "a release loses nothing of a command that runs beside it" with scenarios {
+  with_cruise(usual_requests, () => {
+    expect run_command(send_command).exit_code == 0
+    set_requests(usual_requests + "Cy,1041,salinity,5,\n")
+    check_concurrent("release c Kiel", each("release c Bergen", send_command))
   })
 }

@@ -4,6 +4,7 @@ import json { Json }
 import unicode
 import ./cruise { Cruise }
 import ./plan { Plan, Refusal }
+import ./sample_id
 import ./sheet { Mistakes, Quantity, quantity_text }
 
 pub const file_name = "mailed.json"
@@ -60,6 +61,36 @@ pub fn Record.note_mailing(edit self, lab: Str, mailing: Mailing) {
   @mailings[unicode.name_key(lab)] = mailing
 }
 
+// Forgets a lab's promises for these samples, or all of its promises if none are named, and returns
+// how many there were.
+pub fn Record.release(edit self, lab: Str, samples: [Text]) -> Int {
+  key = unicode.name_key(lab)
+  held = Set.of(
+    @promises.filter(promise => unicode.name_key(promise.lab) == key).map(promise => promise.sample)
+  )
+  if held.is_empty() { fail Mistakes { messages: ["nothing is promised to {lab}"] } }
+
+  messages = samples.filter(typed => not held.has(typed)).map(typed => {
+    if sample_id.is_valid(typed) {
+      "{typed} isn't promised to {lab}"
+    } else {
+      sample_id.complaint(typed)
+    }
+  })
+
+  if not messages.is_empty() { fail Mistakes { messages } }
+
+  released = if samples.is_empty() { held } else { Set.of(samples) }
+  count = @promises.size
+  @promises.retain(
+    promise => not (unicode.name_key(promise.lab) == key and released.has(promise.sample))
+  )
+
+  // The lab is due a mail even if it gets the same samples back, since that renews the promises.
+  if edit @mailings.get(key) is some(mailing) { mailing.fingerprint = "" }
+  count - @promises.size
+}
+
 pub spec fn is_kept(promise: Promise, plan: Plan) -> Bool {
   plan.cruise.find_request(promise.sample, promise.analysis, promise.investigator) is some(id)
     and plan.cruise.find_lab(promise.lab) is some(lab)
@@ -87,8 +118,11 @@ pub fn Record.promised_plan(self, take cruise: Cruise) -> Plan {
     }
   }
 
-  if not messages.is_empty() { fail Mistakes { messages } }
-  plan
+  if messages.is_empty() { return plan }
+  messages.push(
+    "undo those edits, or use `release` once the lab has agreed to leave a sample alone"
+  )
+  fail Mistakes { messages }
 }
 
 data Conflict { why: Text }

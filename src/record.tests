@@ -19,8 +19,9 @@ fn first_record() -> Record {
 
 fn conflict_with(files: Files) -> Text {
   _ = first_record().full_plan(files) catch e {
-    return e.messages.join("\n")
-      .trim_prefix("mailed.json: nutrients on 1010 for Ann is promised to Bergen, but ")
+    return e.messages[0].trim_prefix(
+      "mailed.json: nutrients on 1010 for Ann is promised to Bergen, but "
+    )
   }
 
   "none"
@@ -52,3 +53,17 @@ test "files that would break a promise are refused" {
 }
 
 expect Record.decode(`{"promises":[{"lab":`) fails Mistakes { .. }
+
+test "a release frees only the named lab's samples" {
+  var record = Record.new()
+  requests = "A,1010,DIC,5,\nB,1010,nutrients,5,\nA,1029,DIC,5,\nA,1010,salinity,5,\n"
+  record.promise(record.full_plan(files_with(requests)))
+
+  expect record.release("Brest", []) fails Mistakes { .. }
+  expect record.release("Kiel", ["1010", "1032"]) fails Mistakes { .. }
+  expect record.release("kiel", ["1010"]) == 2
+  expect record.promises.map(promise => "{promise.sample} {promise.lab}")
+    == ["1010 Bergen", "1029 Kiel"]
+  expect record.release("Bergen", []) == 1
+  expect record.promises.map(promise => promise.lab) == ["Kiel"]
+}
