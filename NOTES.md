@@ -18,3 +18,22 @@
 4. No lab gets more samples than its capacity, or an analysis that it doesn't accept.
 5. A manifest lists all that is assigned to its lab and nothing else, and goes to that lab alone.
 6. No request is dropped silently: it's assigned once, or reported with the reason.
+
+## Other rules
+- Names of labs, analyses, investigators and columns match in any case. A station, cast or bottle
+  that is all digits matches with or without leading zeros, but an identifier's zeros count.
+- Every bad row of a file is reported, and the files after it aren't checked until it's mended. No
+  plan is made from files that have a mistake.
+- An investigator may ask for an analysis of a sample only once. If two ask for the same one, both
+  are done, and both take water.
+- A request gets its whole volume or nothing. Volumes and depths have up to six decimal places.
+- Rows for one bottle have to agree on its depth and volume. If there's a cast column, it can't be
+  blank.
+- The whole plan becomes binding just before the first mail leaves, even for a lab whose own mail
+  then fails. If the relay can't be reached, nothing does.
+- A mail that may not have arrived is sent again with the same revision, so a lab can get it twice.
+- A lab with no samples gets no mail, unless it had a manifest before. A lab that has been removed
+  from labs.csv gets none.
+- A new address or cruise name, or a corrected detail in the log, makes a new revision.
+- A released sample whose request is still in the files is assigned afresh, perhaps to the same lab.
+- In the attachment, a cell that a spreadsheet would alter or run, such as 005724, begins with a '.

@@ -1,3 +1,68 @@
 # Cruise Sample Manifests
 
-Splits a cruise's bottle samples among analysis labs, and emails each lab its manifest.
+Splits a cruise's bottle samples among analysis labs, and emails each lab its manifest, as a table
+and as a CSV attachment for a spreadsheet.
+
+Build it with `stet build`, which writes tmp/main. Then:
+
+    tmp/main label 101 102    # adds check digits: 1010 and 1029
+    tmp/main check 1039       # rejects it, and lists the one-digit corrections
+    tmp/main plan example     # shows who would get what, and why any request is unmet
+    tmp/main send example --cruise AT42 --from chief@ship.example --dry-run
+
+To really send, leave out `--dry-run`, and set `SMTP` to the mail relay's `HOST:PORT`. If it needs a
+login, set `SMTP_LOGIN` to `user:password@HOST`. TLS is required, unless the relay is on this
+machine and you pass `--no-tls`. While any request is unmet, nothing is sent without `--partial`.
+
+The exit code is 1 for a mistake in the data, 2 for a bad option, setting or file, 3 for unmet
+requests, and 4 if a mail may not have gone. After a 4, run `send` again.
+
+## The cruise's folder
+
+It has four comma-separated UTF-8 files, as in example/. Other columns are ignored.
+
+| File | A row for each | Columns |
+|-|-|-|
+| analyses.csv | analysis | analysis, destructive (yes or no) |
+| labs.csv | lab | lab, email, capacity (in samples), analyses (separated by `;`) |
+| bottles.csv | sample | sample, station, cast (optional), bottle, depth_m, bottle_ml, container |
+| requests.csv | analysis of a sample | investigator, sample, analysis, volume_ml, lab (optional) |
+
+A sample's identifier is digits, of which the last is a Damm check digit. Samples with the same
+station, cast and bottle share that bottle's `bottle_ml`. A request that names a lab goes there or
+nowhere.
+
+Earlier requests come first. Each goes to a lab that has its sample already, or else to the first
+that has room, and samples are moved between labs to make room. When samples have several requests
+each, that search can miss an arrangement that would meet more of them. Naming labs steers it.
+
+## Changes after mailing
+
+`send` keeps the plan in mailed.json, in the same folder. Don't delete that file: it's what stops a
+later run from giving a mailed sample to a second lab. You can add requests and send again, and only
+the labs whose manifests changed get a revision. An edit that would undo a mailed assignment is
+refused. Once the lab has agreed to leave a sample alone, take it back, edit the files and send:
+
+    tmp/main release example Kiel 1029    # with no samples named, it takes back all of Kiel's
+
+## What is proved, and what is tested
+
+Proved, for every input:
+- An identifier is valid exactly when its check digit matches. Changing one digit of a valid one, or
+  swapping two different adjacent digits, makes it invalid.
+- In every plan, a sample's destructive analyses are at one lab, the volumes assigned from a bottle
+  add up to no more than it held, and no lab has more samples than its capacity. Each assignment
+  joins a real request to a real lab that accepts its analysis.
+- A manifest's entries are exactly the requests assigned to its lab, each with its own sample and
+  bottle, and its mail is addressed to that lab alone.
+- A plan keeps every assignment in the record that it was made from.
+- A dry run neither sends a mail nor saves the record.
+
+Checked on every run: the search for labs isn't proved. Each of its choices is checked against the
+rules as it enters the plan, and a bad one would stop the program before anything is mailed.
+
+Only tested: reading the files, which includes telling which samples share a bottle; the suggested
+corrections; that the search meets the requests that it should, and reports the rest; turning
+entries into the mail's table and attachment; `release`; and that the record is saved before a mail
+leaves, through crashes, power cuts and two runs at once. A script mails a cruise of 60,000 samples
+and 120,000 requests to 40 labs, which takes a few seconds each time, and checks what arrives.

@@ -1,0 +1,4 @@
+analysis,destructive
+nutrients,yes
+DIC,yes
+salinity,no
