@@ -189,12 +189,15 @@ test "two sends at once mail each lab once" with scenarios {
 
 test "whatever fails, and though the requests then change, just one lab is told to destroy a sample"
     with scenarios {
-  with_cruise("Ann,1029,DIC,500,\nCy,1032,salinity,5,\n", () => {
+  // The contested sample is tried in the first mail, which is Bergen's, and in the second.
+  (first_lab, rival_lab) = each(("Bergen", "Kiel"), ("Kiel", "Bergen"))
+  requests = "Ann,1029,nutrients,500,{first_lab}\nCy,1032,salinity,5,\nCy,1041,DIC,5,\n"
+  with_cruise(requests, () => {
     since = checkpoint()
     _ = simulate(() => run_command(send_command))
 
-    // From scratch, this first request would take the sample to Bergen.
-    set_requests("Bo,1029,nutrients,5,Bergen\nAnn,1029,DIC,500,\nCy,1032,salinity,5,\n")
+    // From scratch, this first request would take the sample to the other lab.
+    set_requests("Bo,1029,nutrients,5,{rival_lab}\n{requests}")
     expect run_command("{send_command} --partial").exit_code == 0
 
     to_bergen = since.outgoing_calls("MAIL b@bergen.test")
@@ -202,6 +205,7 @@ test "whatever fails, and though the requests then change, just one lab is told 
     expect to_bergen.any(call => call.body.contains("1029"))
       != to_kiel.any(call => call.body.contains("1029"))
     expect to_bergen.any(call => call.body.contains("1032"))
+    expect to_kiel.any(call => call.body.contains("1041"))
   })
 }
 
