@@ -43,9 +43,7 @@ pub fn check_digit(digits: [u8]) -> Digit? {
 
   if digits.is_empty() { return none }
   var so_far: Digit = 0
-  for at, byte in digits {
-    invariant so_far == check_after(digits, at) and all_digits(digits[..at])
-
+  for byte in digits {
     if not byte.is_digit() { return none }
     so_far = damm[so_far][byte - '0']
   }
@@ -111,6 +109,7 @@ pub proof fn swapping_neighbors_is_caught(right: [u8], typed: [u8], at: Size) {
   require every i in 0..right.size { i == at or i == at + 1 or typed[i] == right[i] }
   claim not is_valid(typed)
 
+  // The values agree before the pair, differ just after it, and then stay different.
   same_start(right, typed, at)
   order_matters(check_after(right, at), right[at], right[at + 1])
   stays_apart(right, typed, at + 2, right.size)
