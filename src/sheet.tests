@@ -27,3 +27,102 @@ expect mistakes_in("") == [`f.csv: there's no column "depth"`]
 expect mistakes_in("height\n1\n") == [`f.csv: there's no column "depth"`]
 expect mistakes_in("depth\n1\n\"2\n") is [message] and message.starts_with("f.csv:3: ")
 expect mistakes_in("depth,Depth\n1,2\n") is [message] and message.starts_with("f.csv:1: ")
+
+// The tests below type a sheet a row at a time, and note what each row should lead to.
+
+type CellCount = Int where 1 <= it <= 6
+
+type TypedRow =
+  | filled(cells: CellCount, is_depth_bad: Bool, has_line_break: Bool)
+  | blank(cells: CellCount, has_spaces: Bool)
+
+// Text after which nobody can tell where the row ends.
+table Garble       | typed: Str | why: Str {
+  bare_quote       | `4" vial`  | "an unquoted cell contains a quote"
+  text_after_quote | `"a"b`     | "there's text after a cell's closing quote"
+  unclosed_quote   | `"a`       | "a quote isn't closed"
+  bare_cr          | "a\rb"     | "a CR isn't followed by an LF"
+}
+
+// `lines_read` has the line of each row whose cells were used.
+data Reading { lines_read: List<Int> = [], messages: List<Text> = [] }
+
+fn reading_of(text: Str) -> Reading {
+  var reading = Reading {}
+  each_row("f.csv", text, ["depth"], row => {
+    reading.lines_read.push(row.line())
+    _ = row.quantity("depth")
+  }) catch e {
+    reading.messages = e.messages
+  }
+
+  reading
+}
+
+const header = "note,depth,other"
+const stopped = "f.csv: the rest of this file wasn't checked"
+
+type TypedSheet { ending: Text, text: Text = "", expected: Reading = Reading {} }
+
+fn TypedSheet.next_line(self) -> Int { @text.count("\n") + 1 }
+
+fn TypedSheet.add_line(edit self, typed: Str) { @text.add("{typed}{@ending}") }
+
+fn TypedSheet.add(edit self, row: TypedRow) {
+  line = @next_line()
+  match row {
+    :blank(cells, has_spaces) => {
+      @add_line(List.filled(cells, if has_spaces { " " } else { "" }).join(","))
+    }
+    :filled(cells, is_depth_bad, has_line_break) => {
+      note = if has_line_break { "\"a,{@ending}b\"" } else { "a" }
+      depth = if is_depth_bad { "x" } else { "5" }
+      @add_line([note, depth, "", "", "z", ""].first_items(cells).join(","))
+
+      if cells != 3 {
+        why = "a row has a different number of cells than the header"
+        @expected.messages.push("f.csv:{line}: {why}")
+        return
+      }
+
+      @expected.lines_read.push(line)
+      if is_depth_bad {
+        @expected.messages.push("f.csv:{line}: depth should be a number such as 12.5, not \"x\"")
+      }
+    }
+  }
+}
+
+test "each bad row is reported once and in order, up to a stop that is announced" (
+  above_header: CellCount?,
+  rows: List<TypedRow>,
+  garble: Garble?,
+  garbled_cell: CellCount,
+) {
+  var sheet = TypedSheet { ending: each("\n", "\r\n") }
+  if above_header is some(cells) { sheet.add(:blank(cells, true)) }
+  sheet.add_line(header)
+  for row in rows { sheet.add(row) }
+
+  if garble is some(kind) {
+    sheet.expected.messages.append(["f.csv:{sheet.next_line()}: {kind.why}", stopped])
+    sheet.add_line("5,".repeat(garbled_cell - 1) + kind.typed)
+    sheet.add_line("a,x,")
+  }
+
+  expect reading_of(sheet.text) == sheet.expected
+}
+
+test "a mistake in the header is a stop that is announced" (rows: List<TypedRow>) {
+  (typed, message) = each(
+    ("note,height,other", `f.csv: there's no column "depth"`),
+    ("note,depth,note", "f.csv:1: two columns have the same name"),
+    ("note,depth, Note", "f.csv:1: two columns have the same name"),
+    (`note,depth,4"`, "f.csv:1: an unquoted cell contains a quote"),
+  )
+  var sheet = TypedSheet { ending: "\n" }
+  sheet.add_line(typed)
+  for row in rows { sheet.add(row) }
+
+  expect reading_of(sheet.text) == Reading { messages: [message, stopped] }
+}
