@@ -9,6 +9,8 @@
 - **Which check digit do the labels use?** The spec names none. Damm's is used, since it catches
   every swap of adjacent digits, which Luhn's doesn't. Labels made by another scheme won't pass.
 - **Who loses when there isn't enough?** Taken as: earlier rows of the requests come first.
+- **Should a missing or repeated column, or a lone CR, also say that the rest wasn't checked?**
+  Taken as yes: they stop the checking as a misplaced quote does, so rule 7 calls for it.
 
 ## Rules that must always hold
 1. An identifier is accepted exactly when its check digit matches. Changing one digit, or swapping
@@ -18,12 +20,16 @@
 4. No lab gets more samples than its capacity, or an analysis that it doesn't accept.
 5. A manifest lists all that is assigned to its lab and nothing else, and goes to that lab alone.
 6. No request is dropped silently: it's assigned once, or reported with the reason.
+7. One run reports every bad row of a file, once each and in order, or says that it stopped early.
+8. No plan is made, and nothing is mailed, from files that have a mistake.
 
 ## Other rules
 - Names of labs, analyses, investigators and columns match in any case. A station, cast or bottle
   that is all digits matches with or without leading zeros, but an identifier's zeros count.
-- Every bad row of a file is reported, and the files after it aren't checked until it's mended. No
-  plan is made from files that have a mistake.
+- If a file has a mistake, the files after it aren't checked until it's mended.
+- A row with too few or too many cells gets that one message, with the line that it starts on, and
+  none of its cells is used. If it also has a misplaced quote, the quote is reported instead.
+- The header is the first row that isn't blank.
 - An investigator may ask for an analysis of a sample only once. If two ask for the same one, both
   are done, and both take water.
 - A request gets its whole volume or nothing. Volumes and depths have up to six decimal places.

@@ -28,6 +28,13 @@ It has four comma-separated UTF-8 files, as in example/. Other columns are ignor
 | bottles.csv | sample | sample, station, cast (optional), bottle, depth_m, bottle_ml, container |
 | requests.csv | analysis of a sample | investigator, sample, analysis, volume_ml, lab (optional) |
 
+A row needs as many cells as the header, even if its last ones are empty, and a cell that contains a
+comma needs quotes around it. A row whose cells are all blank is skipped, however many it has.
+
+One run reports every bad row of a file, with one limit. After a misplaced or unclosed quote, nobody
+can tell where the row ends, so checking stops there, and the tool says that the rest of the file
+wasn't checked. The same goes for a CR with no LF after it, and for a missing or repeated column.
+
 A sample's identifier is digits, of which the last is a Damm check digit. Samples with the same
 station, cast and bottle share that bottle's `bottle_ml`. A request that names a lab goes there or
 nowhere.
@@ -61,8 +68,9 @@ Proved, for every input:
 Checked on every run: the search for labs isn't proved. Each of its choices is checked against the
 rules as it enters the plan, and a bad one would stop the program before anything is mailed.
 
-Only tested: reading the files, which includes telling which samples share a bottle; the suggested
-corrections; that the search meets the requests that it should, and reports the rest; turning
-entries into the mail's table and attachment; `release`; and that the record is saved before a mail
-leaves, through crashes, power cuts and two runs at once. A script mails a cruise of 60,000 samples
-and 120,000 requests to 40 labs, which takes a few seconds each time, and checks what arrives.
+Only tested: reading the files, which includes telling which samples share a bottle, reporting every
+bad row, and that a mistake stops the plan and the mails; the suggested corrections; that the search
+meets the requests that it should, and reports the rest; turning entries into the mail's table and
+attachment; `release`; and that the record is saved before a mail leaves, through crashes, power
+cuts and two runs at once. A script mails a cruise of 60,000 samples and 120,000 requests to 40
+labs, which takes a few seconds each time, and checks what arrives.

@@ -115,7 +115,7 @@ fn requested_sample(cruise: Cruise, typed: Str) -> Id<Sample> {
 
 fn add_request(edit cruise: Cruise, analyses: Analyses, row: Row) {
   var request = Request {
-    line: row.line(),
+    line: row.line,
     sample: requested_sample(cruise, row.text("sample")),
     investigator: row.text("investigator"),
     analysis: analyses.named(row.text("analysis")),

@@ -12,11 +12,13 @@ pub type Quantity = Decimal(6)
 
 pub fn quantity_text(quantity: Quantity) -> Text { quantity.text().without_trailing_zeros() }
 
-pub type Row { reader: read csv.Reader }
+pub type Row { columns: [Text], cells: [Text], pub readonly line: Int }
+  // With a cell missing or added, the others could be taken for the wrong columns.
+  claim @cells.size == @columns.size
 
 // Returns the trimmed cell, or none if it's blank or the file has no such column.
 pub fn Row.optional(self, column: Str) -> Text? {
-  cell = unicode.trim(try @reader.get(column))
+  cell = unicode.trim(@cells[try @columns.find(column)])
   if cell.chars.any(char => char < ' ' or char.is_unsafe_to_print()) {
     fail BadRow { why: "{column} has a line break or another control character" }
   }
@@ -24,9 +26,7 @@ pub fn Row.optional(self, column: Str) -> Text? {
   if cell.is_empty() { none } else { cell }
 }
 
-pub fn Row.line(self) -> Int { @reader.line }
-
-pub fn Row.has_column(self, column: Str) -> Bool { @reader.get(column) is not none }
+pub fn Row.has_column(self, column: Str) -> Bool { @columns.has(column) }
 
 pub fn Row.text(self, column: Str) -> Text {
   @optional(column) else fail BadRow { why: "{column} is blank" }
@@ -39,24 +39,62 @@ pub fn Row.quantity(self, column: Str) -> Quantity {
   fail BadRow { why: "{column} should be a number such as 12.5, not \"{cell}\"" }
 }
 
+// Moves to the next row that isn't blank, or returns false if there is none.
+fn next_filled_row(edit reader: csv.Reader) -> Bool {
+  while reader.next() {
+    if not reader.row.all(cell => cell.is_blank()) { return true }
+  }
+
+  false
+}
+
+fn has_repeated_name(names: [Text]) -> Bool {
+  given = names.filter(name => not name.is_empty())
+  Set.of(given).size < given.size
+}
+
+// Returns the key of each column's name. An empty name may be repeated, but a name of spaces may
+// not.
+fn read_header(edit reader: csv.Reader) -> List<Text> {
+  if not next_filled_row(edit reader) { return [] }
+  columns = reader.row.map(name => unicode.name_key(name))
+  if has_repeated_name(reader.row) or has_repeated_name(columns) {
+    fail csv.ParseError { line: reader.line, kind: :duplicate_column }
+  }
+
+  columns
+}
+
 // Passes each row to `read_row`, and then fails if any had a mistake. The file may have other
-// columns besides `columns`, and in any order.
-pub fn each_row(file: Str, text: Str, columns: [Str], read_row: fn(Row) fails BadRow) {
+// columns besides `required`, and in any order. If the header has a mistake, or a row's end can't
+// be found, the last message says that the rest wasn't checked.
+pub fn each_row(file: Str, text: Str, required: [Str], read_row: fn(Row) fails BadRow) {
   var messages = List<Text>()
+  stopped_early = "{file}: the rest of this file wasn't checked"
   {
-    var reader = csv.named_reader(text, ',')
-    reader.rename_columns(unicode.name_key)
-    for column in columns {
-      if not reader.names.has(column) { messages.push("{file}: there's no column \"{column}\"") }
+    // csv.named_reader can't go on after a row that has the wrong number of cells.
+    var reader = csv.reader(text, ',')
+    columns = read_header(edit reader)
+    for column in required {
+      if not columns.has(column) { messages.push("{file}: there's no column \"{column}\"") }
     }
 
     has_columns = messages.is_empty()
-    while has_columns and reader.next() {
-      if reader.row.all(cell => cell.is_blank()) { continue }
-      read_row(Row { reader }) catch bad { messages.push("{file}:{reader.line}: {bad.why}") }
+    if not has_columns { messages.push(stopped_early) }
+    while has_columns and next_filled_row(edit reader) {
+      line = reader.line
+      if reader.row.size != columns.size {
+        messages.push("{file}:{line}: {csv.ErrorKind.wrong_cell_count.message()}")
+        continue
+      }
+
+      read_row(Row { columns, cells: reader.row, line }) catch bad {
+        messages.push("{file}:{line}: {bad.why}")
+      }
     }
   } catch csv.ParseError(e) {
     messages.push("{file}:{e.line}: {e.kind.message()}")
+    messages.push(stopped_early)
   }
 
   if not messages.is_empty() { fail Mistakes { messages } }

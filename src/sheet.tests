@@ -23,10 +23,14 @@ test "every bad row is reported, with its line" {
   ]
 }
 
-expect mistakes_in("") == [`f.csv: there's no column "depth"`]
-expect mistakes_in("height\n1\n") == [`f.csv: there's no column "depth"`]
-expect mistakes_in("depth\n1\n\"2\n") is [message] and message.starts_with("f.csv:3: ")
-expect mistakes_in("depth,Depth\n1,2\n") is [message] and message.starts_with("f.csv:1: ")
+const stopped = "f.csv: the rest of this file wasn't checked"
+
+expect mistakes_in("") == [`f.csv: there's no column "depth"`, stopped]
+expect mistakes_in("height\n1\n") == [`f.csv: there's no column "depth"`, stopped]
+expect mistakes_in("depth\n1\n\"2\n") == ["f.csv:3: a quote isn't closed", stopped]
+expect mistakes_in("depth,Depth\n1,2\n") == ["f.csv:1: two columns have the same name", stopped]
+expect mistakes_in("\n,\ndepth, , \n") == ["f.csv:3: two columns have the same name", stopped]
+expect depths("depth,,\n1,,\n") == ["1"]
 
 // The tests below type a sheet a row at a time, and note what each row should lead to.
 
@@ -50,7 +54,7 @@ data Reading { lines_read: List<Int> = [], messages: List<Text> = [] }
 fn reading_of(text: Str) -> Reading {
   var reading = Reading {}
   each_row("f.csv", text, ["depth"], row => {
-    reading.lines_read.push(row.line())
+    reading.lines_read.push(row.line)
     _ = row.quantity("depth")
   }) catch e {
     reading.messages = e.messages
@@ -60,7 +64,6 @@ fn reading_of(text: Str) -> Reading {
 }
 
 const header = "note,depth,other"
-const stopped = "f.csv: the rest of this file wasn't checked"
 
 type TypedSheet { ending: Text, text: Text = "", expected: Reading = Reading {} }
 
