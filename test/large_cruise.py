@@ -94,6 +94,15 @@ with socketserver.TCPServer(("127.0.0.1", 0), Relay) as relay:
     assert send(requests) == unmet and len(received) == mail_count, "a repeat sent something"
     relay.shutdown()
 
+# With the last cell left off every request, one run reports them all.
+write_sheet("requests", "investigator sample analysis volume_ml lab", requests)
+refused = subprocess.run([PROGRAM, "plan", "cruise"], capture_output=True, text=True, timeout=300)
+assert refused.returncode == 1 and refused.stdout == ""
+assert refused.stderr.splitlines() == [
+    f"manifests: requests.csv:{line}: a row has a different number of cells than the header"
+    for line in range(2, len(requests) + 2)
+]
+
 # A lab may have acted on any manifest that it was sent, so all of them count.
 told = set()
 for [lab], data in received:
