@@ -5,6 +5,8 @@ import server/scenarios {
   remove_file, run_command, set_peer, write_file,
 }
 import ./fixtures { files_with }
+import ./history
+import ./model { Edit, Request, Sheets }
 
 fn with_tool(scene: fn()) { scenarios.run(main, autostart: false, scene) }
 
@@ -355,5 +357,24 @@ test "a release loses nothing of a command that runs beside it" with scenarios {
     expect run_command(send_command).exit_code == 0
     set_requests(usual_requests + "Cy,1041,salinity,5,\n")
     check_concurrent("release c Kiel", each("release c Bergen", send_command))
+  })
+}
+
+test "plan shows each request once: at a lab that may do it, or with a true reason" (
+  requests: [Request; 10],
+  edits: [Edit; 5],
+) with scenarios {
+  var sheets = Sheets {}
+  for request in requests { sheets.apply(:ask_last(request)) }
+  for change in edits { sheets.apply(change) }
+
+  with_tool(() => {
+    sheets.write()
+    shown = run_command("plan c")
+    if sheets.mistaken_file() is some(file) {
+      history.expect_refusal(shown, "{file.name}.csv")
+    } else {
+      _ = history.tasks_shown(sheets, shown)
+    }
   })
 }
