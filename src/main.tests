@@ -5,7 +5,7 @@ import server/scenarios {
   remove_file, run_command, set_peer, write_file,
 }
 import ./fixtures { files_with }
-import ./history
+import ./history { History, Relay, Step }
 import ./model { Edit, Request, Sheets }
 
 fn with_tool(scene: fn()) { scenarios.run(main, autostart: false, scene) }
@@ -375,6 +375,29 @@ test "plan shows each request once: at a lab that may do it, or with a true reas
       history.expect_refusal(shown, "{file.name}.csv")
     } else {
       _ = history.tasks_shown(sheets, shown)
+    }
+  })
+}
+
+// Each round edits the files and ends in a mailing. Left to chance, most histories would stop at
+// their first refusal, before any sample had gone to a second lab.
+data Round { edits: [Edit; 2], steps: [Step; 2], relay: Relay, prefers_releasing: Bool }
+
+test "through a history of edits, sends and releases, the labs are told what the model says" (
+  requests: [Request; 5],
+  rounds: [Round; 6],
+) with scenarios {
+  var sheets = Sheets {}
+  for request in requests { sheets.apply(:ask_last(request)) }
+
+  with_cruise("", () => {
+    var history = History.new(sheets)
+    for round in rounds {
+      for change in round.edits { history.follow(:change(change)) }
+      for step in round.steps { history.follow(step) }
+      history.follow(:send(round.relay))
+      history.clear_the_way(round.prefers_releasing)
+      history.follow(:send(:works))
     }
   })
 }
