@@ -61,13 +61,41 @@ pub fn Record.note_mailing(edit self, lab: Str, mailing: Mailing) {
   @mailings[unicode.name_key(lab)] = mailing
 }
 
+// Whether releasing these samples from this lab means this promise.
+pub spec fn is_named(promise: Promise, lab: Str, samples: [Text]) -> Bool {
+  unicode.name_key(promise.lab) == unicode.name_key(lab)
+    and (samples.is_empty() or samples.has(promise.sample))
+}
+
 // Forgets a lab's promises for these samples, or all of its promises if none are named, and returns
 // how many there were.
 pub fn Record.release(edit self, lab: Str, samples: [Text]) -> Int {
+  // It frees all that it names, and nothing else.
+  claim if succeeds {
+    @promises == (old @promises).filter(promise => not is_named(promise, lab, samples))
+      and result == (old @promises).count(promise => is_named(promise, lab, samples))
+  }
+
+  // It's refused, and changes nothing, just if it names something that the lab doesn't have.
+  claim succeeds
+    == ((old @promises).any(promise => is_named(promise, lab, [])) and every sample in samples {
+      (old @promises).any(promise => is_named(promise, lab, []) and promise.sample == sample)
+    })
+
+  claim if fails { identical(self, old self) }
+
   key = unicode.name_key(lab)
   held = Set.of(
     @promises.filter(promise => unicode.name_key(promise.lab) == key).map(promise => promise.sample)
   )
+  prove every promise in @promises {
+    if is_named(promise, lab, []) { held.has(promise.sample) }
+  }
+
+  prove every sample in held {
+    @promises.any(promise => is_named(promise, lab, []) and promise.sample == sample)
+  }
+
   if held.is_empty() { fail Mistakes { messages: ["nothing is promised to {lab}"] } }
 
   messages = samples.filter(typed => not held.has(typed)).map(typed => {
@@ -80,7 +108,13 @@ pub fn Record.release(edit self, lab: Str, samples: [Text]) -> Int {
 
   if not messages.is_empty() { fail Mistakes { messages } }
 
+  prove every sample in samples { held.has(sample) }
   released = if samples.is_empty() { held } else { Set.of(samples) }
+  prove every promise in @promises {
+    is_named(promise, lab, samples)
+      == (unicode.name_key(promise.lab) == key and released.has(promise.sample))
+  }
+
   count = @promises.size
   @promises.retain(
     promise => not (unicode.name_key(promise.lab) == key and released.has(promise.sample))
