@@ -40,6 +40,29 @@ pub type Cruise {
     if @samples.get(id) is some(sample) { @bottles.has(sample.bottle) }
   }
 
+  // Each is found by its own name, and by no other. Names are all that links one run to the next.
+  claim every id: Id<Sample> {
+    if @samples.get(id) is some(sample) { @samples.find(sample.identifier) == id }
+  }
+  claim every id: Id<Lab> {
+    if @labs.get(id) is some(lab) {
+      unicode.name_key(lab.name) returns _ and @labs.find(unicode.name_key(lab.name)) == id
+    }
+  }
+  claim every id: Id<Request> {
+    if @requests.get(id) is some(request) {
+      unicode.name_key(request.analysis.name) returns _
+        and unicode.name_key(request.investigator) returns _
+        and @requests.find(
+          (
+            request.sample,
+            unicode.name_key(request.analysis.name),
+            unicode.name_key(request.investigator),
+          )
+        ) == id
+    }
+  }
+
 pub fn Cruise.new() -> Cruise { Cruise {} }
 
 // Station 007 is station 7. Otherwise one bottle could pass for two, and be drawn from twice over.
@@ -77,8 +100,32 @@ fn request_key(sample: Id<Sample>, analysis: Str, investigator: Str) -> (Id<Samp
   (sample, unicode.name_key(analysis), unicode.name_key(investigator))
 }
 
-pub fn Cruise.find_lab(self, name: Str) -> Id<Lab>? { @labs.find(unicode.name_key(name)) }
+pub fn Cruise.find_lab(self, name: Str) -> Id<Lab>? {
+  claim every id: Id<Lab> {
+    (result == id)
+      == (@labs.get(id) is some(lab) and unicode.name_key(lab.name) == unicode.name_key(name))
+  }
+
+  @labs.find(unicode.name_key(name))
+}
 
 pub fn Cruise.find_request(self, sample: Str, analysis: Str, investigator: Str) -> Id<Request>? {
+  claim if result is some(id) {
+    @requests.get(id) is some(request)
+      and @samples.get(request.sample) is some(logged)
+      and logged.identifier == sample
+      and unicode.name_key(request.analysis.name) == unicode.name_key(analysis)
+      and unicode.name_key(request.investigator) == unicode.name_key(investigator)
+  }
+
   @requests.find(request_key(try @samples.find(sample), analysis, investigator))
+}
+
+pub proof fn request_is_found(cruise: Cruise, id: Id<Request>) {
+  require cruise.requests.has(id)
+  claim {
+    request = cruise.requests.at(id)
+    sample = cruise.samples.at(request.sample)
+    cruise.find_request(sample.identifier, request.analysis.name, request.investigator) == id
+  }
 }

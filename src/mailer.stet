@@ -52,6 +52,9 @@ pub fn deliver(
   edit mailed: Record,
   folder: Path,
 ) -> error.Verdict<Text> {
+  proved require record.keeps_all(plan, mailed.promises)
+  claim record.keeps_all(plan, mailed.promises)
+
   verdict = mail.try_send_smtp_if(relay, "", copy letter.mail, mail.Options {}, confirm: () => {
     mailed.promise(plan)
     mailed.note_mailing(letter.lab, letter.mailing)

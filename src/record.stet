@@ -1,9 +1,12 @@
 // What the labs have been told. A lab may act on its manifest at once, so an assignment that has
 // been mailed has to stay in every later plan, however the files are edited.
+part proofs/record
+
+import idmap { Id }
 import json { Json }
 import unicode
-import ./cruise { Cruise }
-import ./plan { Plan, Refusal }
+import ./cruise { Cruise, Lab, Request, request_is_found }
+import ./plan { Plan, Refusal, no_sample_is_destroyed_at_two_labs }
 import ./sample_id
 import ./sheet { Mistakes, Quantity, quantity_text }
 
@@ -39,8 +42,53 @@ pub fn Record.decode(saved: [u8]) -> Record {
   }
 }
 
+// Whether the promise is this request, word for word, at this lab.
+pub spec fn describes(promise: Promise, cruise: Cruise, id: Id<Request>, lab: Id<Lab>) -> Bool {
+  cruise.requests.get(id) is some(request)
+    and cruise.labs.get(lab)?.name == promise.lab
+    and cruise.samples.get(request.sample) is some(sample)
+    and sample.identifier == promise.sample
+    and request.analysis.name == promise.analysis
+    and request.investigator == promise.investigator
+    and request.volume == promise.volume_ml
+    and request.analysis.is_destructive == promise.is_destructive
+}
+
+// Whether every assignment of the plan is among the promises.
+pub spec fn holds_plan(promises: [Promise], plan: Plan) -> Bool {
+  every id, lab in plan.assignments {
+    any promise in promises { describes(promise, plan.cruise, id, lab) }
+  }
+}
+
+// Whether every promise is among the plan's assignments.
+pub spec fn keeps_all(plan: Plan, promises: [Promise]) -> Bool {
+  every promise in promises { is_kept(promise, plan) }
+}
+
+// Whether two promises differ at most in how their names are spelled.
+pub spec fn is_same(a: Promise, b: Promise) -> Bool {
+  unicode.name_key(a.lab) == unicode.name_key(b.lab)
+    and a.sample == b.sample
+    and unicode.name_key(a.analysis) == unicode.name_key(b.analysis)
+    and unicode.name_key(a.investigator) == unicode.name_key(b.investigator)
+    and a.volume_ml == b.volume_ml
+    and a.is_destructive == b.is_destructive
+}
+
+pub spec fn is_among(promise: Promise, promises: [Promise]) -> Bool {
+  any renewed in promises { is_same(renewed, promise) }
+}
+
 // Promises every assignment of a plan that began as `promised_plan`.
 pub fn Record.promise(edit self, plan: Plan) {
+  proved require keeps_all(plan, @promises)
+
+  // The promises are then the plan's assignments, one for each, and no earlier one is lost.
+  claim holds_plan(@promises, plan)
+  claim keeps_all(plan, @promises) and @promises.size == plan.assignments.size
+  claim every promise in old @promises { is_among(promise, @promises) }
+
   cruise = plan.cruise
   @promises = plan.assignments.map((id, lab) => {
     request = cruise.requests.at(id)
@@ -53,6 +101,16 @@ pub fn Record.promise(edit self, plan: Plan) {
       is_destructive: request.analysis.is_destructive,
     }
   })
+
+  prove every promise in @promises {
+    any id, lab in plan.assignments { describes(promise, cruise, id, lab) }
+  }
+
+  prove holds_plan(@promises, plan)
+  proof all_are_kept(@promises, plan)
+  prove every promise in old @promises { is_among(promise, @promises) } by {
+    is_renewed(@promises, plan, promise)
+  }
 }
 
 pub fn Record.latest_mailing(self, lab: Str) -> Mailing? { @mailings.get(unicode.name_key(lab)) }
@@ -184,4 +242,41 @@ table explain(refusal: Refusal) -> Str {
   :too_little_water(_) => "its bottle no longer holds enough"
   :destroyed_at(_)     => "another lab is to destroy the sample"
   :no_room             => "that lab's capacity is now too small"
+}
+
+// The harm that the record is there to prevent. A plan is mailed and `saved`. The files are then
+// edited in any way, and other samples may be released. While this sample's promises are still
+// `standing`, no later plan has a second lab destroy it.
+pub proof fn no_mailed_sample_is_destroyed_elsewhere(
+  sample: Text,
+  mailed: Plan,
+  first: Id<Request>,
+  saved: [Promise],
+  standing: [Promise],
+  later: Plan,
+  second: Id<Request>,
+) {
+  require destroys(mailed, first, sample), holds_plan(saved, mailed)
+  require every promise in saved { promise.sample != sample or is_among(promise, standing) }
+  require destroys(later, second, sample), keeps_all(later, standing)
+  claim later.cruise.find_lab(mailed.cruise.labs.at(mailed.assignments[first]).name)
+    == later.assignments[second]
+
+  lab = mailed.assignments[first]
+  prove any promise in saved { describes(promise, mailed.cruise, first, lab) }
+  if saved.first_where(promise => describes(promise, mailed.cruise, first, lab)) is some(promise) {
+    prove is_among(promise, standing)
+    if standing.first_where(renewed => is_same(renewed, promise)) is some(renewed) {
+      goes_to_promised_lab(renewed, later, second)
+      prove later.cruise.find_lab(promise.lab) == later.assignments[second]
+    }
+  }
+}
+
+pub spec fn destroys(plan: Plan, id: Id<Request>, identifier: Text) -> Bool {
+  plan.assignments.has(id)
+    and plan.cruise.requests.get(id) is some(request)
+    and request.analysis.is_destructive
+    and plan.cruise.samples.get(request.sample) is some(sample)
+    and sample.identifier == identifier
 }
