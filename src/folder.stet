@@ -6,6 +6,12 @@ import ./planner
 import ./record { Record }
 
 pub fn load_record(folder: Path) -> Record {
+  // Only a missing file is taken to mean that nothing has been promised.
+  claim if succeeds {
+    io.read failed io.Error { reason: :missing, .. }
+      or any io.read(_, _) returned saved { Record.decode(saved).promises == result.promises }
+  }
+
   saved = io.read("{folder}/{record.file_name}") catch io.Error { reason: :missing, .. } {
     return Record.new()
   }
@@ -15,6 +21,10 @@ pub fn load_record(folder: Path) -> Record {
 
 // The caller has to hold the folder's lock, from before it loaded the record.
 pub fn save_record(folder: Path, mailed: Record) {
+  claim if succeeds {
+    any io.save(_, saved, _) returned _ { saved == mailed.encode().bytes }
+  }
+
   io.save("{folder}/{record.file_name}", mailed.encode())
 }
 

@@ -54,12 +54,19 @@ pub fn deliver(
 ) -> error.Verdict<Text> {
   proved require record.keeps_all(plan, mailed.promises)
   claim record.keeps_all(plan, mailed.promises)
+  claim mailed.promises == old mailed.promises or record.holds_plan(mailed.promises, plan)
+
+  // No save drops a promise. It has those that there were, or the whole of a plan that keeps them.
+  claim before save_record(to, saved) {
+    to == folder
+      and (saved.promises == old mailed.promises or record.holds_plan(saved.promises, plan))
+  }
 
   verdict = mail.try_send_smtp_if(relay, "", copy letter.mail, mail.Options {}, confirm: () => {
-    mailed.promise(plan)
-    mailed.note_mailing(letter.lab, letter.mailing)
-    save_record(folder, mailed) catch e { fail error.other("the record can't be saved: {e}") }
-    true
+    invariant record.keeps_all(plan, mailed.promises)
+    invariant mailed.promises == old mailed.promises or record.holds_plan(mailed.promises, plan)
+
+    commit(letter, plan, edit mailed, folder)
   })
 
   if verdict is :done(_) {
@@ -68,4 +75,20 @@ pub fn deliver(
   }
 
   verdict
+}
+
+// Makes the plan binding, and returns whether the letter may leave.
+fn commit(letter: Letter, plan: Plan, edit mailed: Record, folder: Path) -> Bool {
+  proved require record.keeps_all(plan, mailed.promises)
+  claim record.keeps_all(plan, mailed.promises) and record.holds_plan(mailed.promises, plan)
+  claim if succeeds {
+    result and any save_record(to, saved) returned _ {
+      to == folder and record.holds_plan(saved.promises, plan)
+    }
+  }
+
+  mailed.promise(plan)
+  mailed.note_mailing(letter.lab, letter.mailing)
+  save_record(folder, mailed) catch e { fail error.other("the record can't be saved: {e}") }
+  true
 }

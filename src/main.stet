@@ -8,9 +8,16 @@ import smtp
 import server/mail
 import ./folder { load_record, make_plan, save_record }
 import ./mailer
+import ./record
 import ./report
 import ./sample_id
 import ./sheet { Mistakes }
+
+// The record is the only file that is written, and each way of writing it has claims on what it
+// saves. There is also just one way to mail.
+claim never uses files except [files.read, io.lock, save_record]
+claim never uses save_record except [mailer.deliver, release]
+claim never uses network except [mailer.deliver, open_relay]
 
 // Splits a cruise's samples among labs, and mails each lab its manifest.
 data Options { command: Command }
@@ -95,6 +102,11 @@ fn open_relay(no_tls: Bool) -> mail.Relay {
 fn send(folder: Path, options: Send) -> Outcome {
   claim if options.dry_run { mail.try_send_smtp_if never called and io.save never called }
 
+  // What is mailed and saved is a plan that keeps every promise that was in the record.
+  claim before mailer.deliver(_, _, plan, _, _) {
+    last load_record returned loaded and record.keeps_all(plan, loaded.promises)
+  }
+
   sender = smtp.Address.parse(options.from) else fail error.other("--from isn't an email address")
   _lock = io.lock("{folder}/")
   var mailed = load_record(folder)
@@ -138,6 +150,15 @@ fn send(folder: Path, options: Send) -> Outcome {
 }
 
 fn release(folder: Path, lab: Str, samples: [Text]) -> Outcome {
+  // What is saved is what was loaded, less just the promises that were named.
+  claim before save_record(_, saved) {
+    last load_record returned loaded
+      and saved.promises
+        == loaded.promises.filter(promise => not record.is_named(promise, lab, samples))
+  }
+
+  claim if succeeds { save_record returned _ }
+
   _lock = io.lock("{folder}/")
   var mailed = load_record(folder)
   count = mailed.release(lab, samples)

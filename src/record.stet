@@ -42,6 +42,10 @@ pub fn Record.decode(saved: [u8]) -> Record {
   }
 }
 
+pub proof fn promises_read_back(record: Record) {
+  claim Record.decode(record.encode()).promises == record.promises
+}
+
 // Whether the promise is this request, word for word, at this lab.
 pub spec fn describes(promise: Promise, cruise: Cruise, id: Id<Request>, lab: Id<Lab>) -> Bool {
   cruise.requests.get(id) is some(request)
