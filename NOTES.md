@@ -37,6 +37,7 @@
   blank.
 - The whole plan becomes binding just before the first mail leaves, even for a lab whose own mail
   then fails. If the relay can't be reached, nothing does.
+- A mailed.json that can't be read, or has no list of promises, stops `plan`, `send` and `release`.
 - A mail that may not have arrived is sent again with the same revision, so a lab can get it twice.
 - A lab with no samples gets no mail, unless it had a manifest before. A lab that has been removed
   from labs.csv gets none.

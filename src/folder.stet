@@ -16,7 +16,9 @@ pub fn load_record(folder: Path) -> Record {
     return Record.new()
   }
 
-  Record.decode(saved)
+  mailed = Record.decode(saved)
+  record.check_has_promises(saved)
+  mailed
 }
 
 // The caller has to hold the folder's lock, from before it loaded the record.

@@ -285,6 +285,20 @@ test "a damaged record stops everything, and isn't replaced" with scenarios {
   })
 }
 
+test "a record that lacks its promises is damaged, and isn't taken for an empty one"
+    with scenarios {
+  with_cruise("Ann,1029,nutrients,5,Bergen\n", () => {
+    expect run_command(send_command).exit_code == 0
+    write_file("c/mailed.json", each(`{}`, `{"mailings":{}}`))
+    set_requests("Ann,1029,nutrients,5,Kiel\n")
+
+    since = checkpoint()
+    result = run_command(send_command)
+    expect since.outgoing_calls("MAIL").is_empty()
+    expect result.exit_code == 1 and result.stderr.contains("mailed.json is damaged")
+  })
+}
+
 test "two sends at once mail each lab once" with scenarios {
   with_cruise(usual_requests, () => {
     since = checkpoint()

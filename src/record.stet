@@ -42,6 +42,14 @@ pub fn Record.decode(saved: [u8]) -> Record {
   }
 }
 
+// Every record is saved with its list of promises, even if that is empty. The saved layout would
+// let a file that has lost the list be read as promising nothing.
+pub fn check_has_promises(saved: [u8]) {
+  if not saved.contains(`"promises"`) {
+    fail Mistakes { messages: ["{file_name} is damaged: it has no list of promises"] }
+  }
+}
+
 pub proof fn promises_read_back(record: Record) {
   claim Record.decode(record.encode()).promises == record.promises
 }
