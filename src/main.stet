@@ -8,6 +8,7 @@ import smtp
 import server/mail
 import ./folder { load_record, make_plan, save_record }
 import ./mailer
+import ./plan { Plan }
 import ./record
 import ./report
 import ./sample_id
@@ -82,13 +83,28 @@ fn check(identifiers: [Text]) -> Outcome {
   if identifiers.all(typed => sample_id.is_valid(typed)) { :done } else { :mistakes }
 }
 
-fn show_plan(folder: Path) -> Outcome {
-  plan = make_plan(folder, load_record(folder))
-  io.write_stdout(report.tables(plan))
+// Prints a line for each unmet request, and returns whether there were any.
+fn report_unmet(plan: Plan) -> Bool {
+  claim result == not report.left_out(plan).is_empty()
+  claim complain.calls.size == report.left_out(plan).size
+  claim every line in report.unmet(plan) {
+    any complain(message) returned _ { message == line }
+  }
 
   unmet = report.unmet(plan)
   for line in unmet { complain(line) }
-  if unmet.is_empty() { :done } else { :unmet }
+  not unmet.is_empty()
+}
+
+fn show_plan(folder: Path) -> Outcome {
+  claim if succeeds {
+    last make_plan returned plan and (result is :done) == report.left_out(plan).is_empty()
+  }
+
+  plan = make_plan(folder, load_record(folder))
+  io.write_stdout(report.tables(plan))
+
+  if report_unmet(plan) { :unmet } else { :done }
 }
 
 fn open_relay(no_tls: Bool) -> mail.Relay {
@@ -107,14 +123,19 @@ fn send(folder: Path, options: Send) -> Outcome {
     last load_record returned loaded and record.keeps_all(plan, loaded.promises)
   }
 
+  // Nothing is mailed until the unmet requests have been reported, and then only with --partial.
+  claim before mailer.deliver(_, _, plan, _, _) {
+    (options.partial or report.left_out(plan).is_empty())
+      and last report_unmet(reported) returned _
+      and identical(reported, plan)
+  }
+
   sender = smtp.Address.parse(options.from) else fail error.other("--from isn't an email address")
   _lock = io.lock("{folder}/")
   var mailed = load_record(folder)
   plan = make_plan(folder, mailed)
 
-  unmet = report.unmet(plan)
-  for line in unmet { complain(line) }
-  if not unmet.is_empty() and not options.partial {
+  if report_unmet(plan) and not options.partial {
     complain("nothing was sent; to send without the unmet requests, add --partial")
     return :unmet
   }

@@ -32,9 +32,28 @@ pub fn tables(plan: Plan) -> Text {
     + unicode.format_table(loads, [:left, :right, :right])
 }
 
+// The requests that have no lab, in the order of their file.
+pub spec fn left_out(plan: Plan) -> [Id<Request>] {
+  claim every id: Id<Request> {
+    result.has(id) == (plan.cruise.requests.has(id) and not plan.assignments.has(id))
+  }
+
+  claim result.all_distinct(id => id)
+
+  plan.cruise.requests.by_id.ids().filter(id => not plan.assignments.has(id))
+}
+
 // Returns a line for each request that a completed plan doesn't meet.
 pub fn unmet(plan: Plan) -> List<Text> {
   claim result.size == plan.cruise.requests.by_id.ids().count(id => not plan.assignments.has(id))
+
+  // Each line names its own request, and then gives that request's reason.
+  claim every at, id in left_out(plan) {
+    request = plan.cruise.requests.at(id)
+    sample = plan.cruise.samples.at(request.sample).identifier
+    wish = "{request.analysis.name} on {sample} for {request.investigator}"
+    result[at] == "requests.csv:{request.line}: {wish} is unmet: {why_unmet(plan, id)}"
+  }
 
   plan.cruise.requests.by_id.ids().filter(id => not plan.assignments.has(id)).map(id => {
     request = plan.cruise.requests.at(id)
