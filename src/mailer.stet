@@ -16,6 +16,14 @@ pub fn letters_due(
   sender: smtp.Address,
   cruise_name: Str,
 ) -> List<Letter> {
+  // Each letter is one lab's own manifest, and is recorded under that lab's name.
+  claim every letter in result {
+    any id in plan.cruise.labs.by_id.ids() {
+      letter.lab == plan.cruise.labs.at(id).name
+        and letter.mail == Manifest.of(plan, id).mail(sender, cruise_name, letter.mailing.revision)
+    }
+  }
+
   plan.cruise.labs.by_id.ids().filter_map(id => {
     manifest = Manifest.of(plan, id)
     lab = manifest.lab
@@ -33,6 +41,18 @@ pub fn letters_due(
 }
 
 fn revision_due(latest: Mailing?, fingerprint: Str, is_empty: Bool) -> Int? {
+  // A lab goes without only if it has nothing to hear, and a revision never has two contents.
+  claim (result is none)
+    == if latest is some(last) {
+      last.is_confirmed and last.fingerprint == fingerprint
+    } else {
+      is_empty
+    }
+
+  claim if result is some(revision) and latest is some(last) {
+    revision > last.revision or (revision == last.revision and last.fingerprint == fingerprint)
+  }
+
   mailing = latest else return if is_empty { none } else { 1 }
   if mailing.fingerprint != fingerprint { return mailing.revision + 1 }
   if mailing.is_confirmed { none } else { mailing.revision }
@@ -55,6 +75,7 @@ pub fn deliver(
   proved require record.keeps_all(plan, mailed.promises)
   claim record.keeps_all(plan, mailed.promises)
   claim mailed.promises == old mailed.promises or record.holds_plan(mailed.promises, plan)
+  claim before mail.try_send_smtp_if(m: sent) { sent == letter.mail }
 
   // No save drops a promise. It has those that there were, or the whole of a plan that keeps them.
   claim before save_record(to, saved) {

@@ -123,6 +123,21 @@ fn send(folder: Path, options: Send) -> Outcome {
     last load_record returned loaded and record.keeps_all(plan, loaded.promises)
   }
 
+  // The letters are that plan's, and the command is done only when the relay has taken them all.
+  claim before mailer.deliver(_, letter, plan, _, _) {
+    last mailer.letters_due(planned, _, _, _) returned letters
+      and identical(planned, plan)
+      and letters.has(letter)
+  }
+
+  claim if succeeds and result is :done and not options.dry_run {
+    last mailer.letters_due returned letters and every letter in letters {
+      any mailer.deliver(_, delivered, _, _, _) returned verdict {
+        delivered == letter and verdict is :done(_)
+      }
+    }
+  }
+
   // Nothing is mailed until the unmet requests have been reported, and then only with --partial.
   claim before mailer.deliver(_, _, plan, _, _) {
     (options.partial or report.left_out(plan).is_empty())
