@@ -91,6 +91,9 @@ pub fn Cruise.add_lab(edit self, lab: Lab) -> Bool {
 // Returns false if this investigator has already asked for this analysis of this sample.
 pub fn Cruise.add_request(edit self, request: Request) -> Bool {
   require @samples.has(request.sample)
+  claim if result {
+    @requests.by_id.values == old @requests.by_id.values + [request]
+  }
 
   key = request_key(request.sample, request.analysis.name, request.investigator)
   @requests.add(key, request) is not none

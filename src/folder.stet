@@ -35,6 +35,11 @@ pub fn make_plan(folder: Path, mailed: Record) -> Plan {
     every promise in mailed.promises { record.is_kept(promise, result) }
   }
 
+  // The plan is for a cruise that was read without a mistake.
+  claim if succeeds {
+    last inputs.read_cruise returned cruise and identical(result.cruise, cruise)
+  }
+
   files = inputs.Files {
     analyses: io.read_text("{folder}/analyses.csv"),
     labs: io.read_text("{folder}/labs.csv"),

@@ -10,6 +10,8 @@ pub data Files { analyses: Text, labs: Text, bottles: Text, requests: Text }
 
 // Stops after the first file that has mistakes, since the later files refer to the earlier ones.
 pub fn read_cruise(files: Files) -> Cruise {
+  claim if succeeds { sheet.each_row never failed }
+
   var cruise = Cruise.new(), analyses = Analyses {}
   sheet.each_row(
     "analyses.csv",
@@ -114,6 +116,13 @@ fn requested_sample(cruise: Cruise, typed: Str) -> Id<Sample> {
 }
 
 fn add_request(edit cruise: Cruise, analyses: Analyses, row: Row) {
+  // A row that isn't refused becomes one more request, under its own line number.
+  claim if succeeds {
+    cruise.requests.by_id.values.last() is some(added)
+      and cruise.requests.by_id.values == old cruise.requests.by_id.values + [added]
+      and added.line == row.line
+  }
+
   var request = Request {
     line: row.line,
     sample: requested_sample(cruise, row.text("sample")),

@@ -19,6 +19,7 @@ import ./sheet { Mistakes }
 claim never uses files except [files.read, io.lock, save_record]
 claim never uses save_record except [mailer.deliver, release]
 claim never uses network except [mailer.deliver, open_relay]
+claim never uses mailer.deliver except [send]
 
 // Splits a cruise's samples among labs, and mails each lab its manifest.
 data Options { command: Command }
@@ -118,9 +119,12 @@ fn open_relay(no_tls: Bool) -> mail.Relay {
 fn send(folder: Path, options: Send) -> Outcome {
   claim if options.dry_run { mail.try_send_smtp_if never called and io.save never called }
 
-  // What is mailed and saved is a plan that keeps every promise that was in the record.
+  // What is mailed and saved is the plan for these files, which keeps every promise in the record.
   claim before mailer.deliver(_, _, plan, _, _) {
-    last load_record returned loaded and record.keeps_all(plan, loaded.promises)
+    last make_plan returned made
+      and identical(made, plan)
+      and last load_record returned loaded
+      and record.keeps_all(plan, loaded.promises)
   }
 
   // The letters are that plan's, and the command is done only when the relay has taken them all.

@@ -65,10 +65,23 @@ fn read_header(edit reader: csv.Reader) -> List<Text> {
   columns
 }
 
+fn use_row(columns: [Text], cells: [Text], line: Int, read_row: fn(Row) fails BadRow) {
+  if cells.size != columns.size {
+    fail BadRow { why: "{csv.ErrorKind.wrong_cell_count.message()}" }
+  }
+
+  read_row(Row { columns, cells, line })
+}
+
 // Passes each row to `read_row`, and then fails if any had a mistake. The file may have other
 // columns besides `required`, and in any order. If the header has a mistake, or a row's end can't
 // be found, the last message says that the rest wasn't checked.
 pub fn each_row(file: Str, text: Str, required: [Str], read_row: fn(Row) fails BadRow) {
+  // A bad row is never just left out, and a file that can't be read to its end is never accepted.
+  claim if succeeds {
+    use_row never failed and next_filled_row never failed and last next_filled_row returned false
+  }
+
   var messages = List<Text>()
   stopped_early = "{file}: the rest of this file wasn't checked"
   {
@@ -82,13 +95,10 @@ pub fn each_row(file: Str, text: Str, required: [Str], read_row: fn(Row) fails B
     has_columns = messages.is_empty()
     if not has_columns { messages.push(stopped_early) }
     while has_columns and next_filled_row(edit reader) {
-      line = reader.line
-      if reader.row.size != columns.size {
-        messages.push("{file}:{line}: {csv.ErrorKind.wrong_cell_count.message()}")
-        continue
-      }
+      invariant if messages.is_empty() { use_row never failed }
 
-      read_row(Row { columns, cells: reader.row, line }) catch bad {
+      line = reader.line
+      use_row(columns, reader.row, line, read_row) catch bad {
         messages.push("{file}:{line}: {bad.why}")
       }
     }
