@@ -264,6 +264,14 @@ test "a relay that is down or badly set commits nobody to anything" with scenari
   })
 }
 
+test "--no-tls is refused for a relay on another machine" with scenarios {
+  with_cruise(usual_requests, () => {
+    result = run_command("SMTP=mail.shore.test:25 {send_command} --no-tls")
+    expect result.exit_code == 2 and result.stderr.contains("without TLS has to be on this machine")
+    expect read_file("c/mailed.json") is none
+  })
+}
+
 test "a mail that may not have arrived is kept to, and is sent again" with scenarios {
   with_cruise("Ann,1029,DIC,500,\n", () => {
     set_peer("smtp", :drop)

@@ -47,6 +47,20 @@ test "a sample isn't split when one of its labs can do it all" {
   expect labs_chosen("A,1010,optics,5,\nA,1010,DIC,5,\nA,1029,nutrients,5,\n", labs) == "Q Q P"
 }
 
+// A long search found this case, which the usual number of generated cruises seldom reaches.
+test "a request that was passed over gets a place that a later one frees" {
+  labs = "P,p@p.test,1,nutrients\nQ,q@q.test,2,salinity;nutrients\nR,r@r.test,1,salinity\n"
+  requests = """
+    A,1032,nutrients,5,
+    B,1010,nutrients,5,Q
+    C,1032,salinity,5,
+    D,1029,salinity,5,Q
+    E,1032,nutrients,5,P
+    F,1029,nutrients,5,
+    """
+  expect labs_chosen(requests, labs) == "P Q R Q P Q"
+}
+
 // The generated cruises are small, so that their requests compete.
 type Kind = nutrients | dic | salinity | optics
 type SmallLab { capacity: Int, first: Kind, others: List<Kind> } where 0 <= capacity <= 3

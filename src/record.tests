@@ -52,6 +52,21 @@ test "files that would break a promise are refused" {
     == "its bottle no longer holds enough"
 }
 
+test "a record that breaks a rule by itself is refused" {
+  requests = "Ann,1010,nutrients,5,\nBo,1010,DIC,5,\n"
+  var record = Record.new()
+  record.promise(record.full_plan(files_with(requests)))
+  expect record.promises.map(promise => promise.lab) == ["Kiel", "Kiel"]
+
+  (promise, why) = each(
+    (record.promises[1], "it's promised twice"),
+    (Promise { ..record.promises[0], lab: "Bergen" }, "another lab is to destroy the sample"),
+  )
+  record.promises = [record.promises[1], promise]
+  expect record.full_plan(files_with(requests)) fails Mistakes { messages }
+    and messages[0].ends_with(why)
+}
+
 expect Record.decode(`{"promises":[{"lab":`) fails Mistakes { .. }
 
 test "a release frees only the named lab's samples" {

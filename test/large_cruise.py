@@ -49,16 +49,20 @@ def labels(count):
         yield from subprocess.check_output([PROGRAM, "label", *numbers], text=True).split()
 
 
-def send(requests):
-    """Returns the number of requests that were reported as unmet."""
+def run_send(requests, *options):
     write_sheet("requests", "investigator sample analysis volume_ml", requests)
-    result = subprocess.run(
-        [PROGRAM, *"send cruise --cruise AT42 --from chief@ship.test --partial --no-tls".split()],
+    return subprocess.run(
+        [PROGRAM, *"send cruise --cruise AT42 --from chief@ship.test --partial".split(), *options],
         env={**os.environ, "SMTP": f"127.0.0.1:{relay.server_address[1]}"},
         capture_output=True,
         text=True,
         timeout=300,
     )
+
+
+def send(requests):
+    """Returns the number of requests that were reported as unmet."""
+    result = run_send(requests, "--no-tls")
     assert result.returncode == 0, result.stderr[-2000:]
     return result.stderr.count(" is unmet: ")
 
@@ -88,6 +92,11 @@ write_sheet("bottles", "sample station bottle depth_m bottle_ml container",
 
 with socketserver.TCPServer(("127.0.0.1", 0), Relay) as relay:
     threading.Thread(target=relay.serve_forever, daemon=True).start()
+
+    # This relay offers no TLS, so without --no-tls it gets nothing, and nothing is promised.
+    assert run_send(requests[:10]).returncode == 4
+    assert not received and not os.path.exists("cruise/mailed.json")
+
     send(requests[len(requests) * 3 // 4:])
     unmet = send(requests)  # The new requests come first, and compete with what has been mailed.
     mail_count = len(received)
