@@ -76,6 +76,7 @@ pub fn deliver(
   claim record.keeps_all(plan, mailed.promises)
   claim mailed.promises == old mailed.promises or record.holds_plan(mailed.promises, plan)
   claim before mail.try_send_smtp_if(m: sent) { sent == letter.mail }
+  claim if succeeds and result is :done(_) { mail.try_send_smtp_if returned :done(_) }
 
   // No save drops a promise. It has those that there were, or the whole of a plan that keeps them.
   claim before save_record(to, saved) {

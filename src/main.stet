@@ -99,7 +99,10 @@ fn report_unmet(plan: Plan) -> Bool {
 
 fn show_plan(folder: Path) -> Outcome {
   claim if succeeds {
-    last make_plan returned plan and (result is :done) == report.left_out(plan).is_empty()
+    last make_plan returned plan
+      and (result is :done) == report.left_out(plan).is_empty()
+      and last report_unmet(reported) returned _
+      and identical(reported, plan)
   }
 
   plan = make_plan(folder, load_record(folder))
