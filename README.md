@@ -45,32 +45,50 @@ each, that search can miss an arrangement that would meet more of them. Naming l
 
 ## Changes after mailing
 
-`send` keeps the plan in mailed.json, in the same folder. Don't delete that file: it's what stops a
-later run from giving a mailed sample to a second lab. You can add requests and send again, and only
-the labs whose manifests changed get a revision. An edit that would undo a mailed assignment is
-refused. Once the lab has agreed to leave a sample alone, take it back, edit the files and send:
+`send` keeps the plan in mailed.json, in the same folder. Don't delete or edit that file: it's what
+stops a later run from giving a mailed sample to a second lab. You can add requests and send again,
+and only the labs whose manifests changed get a revision. An edit that would undo a mailed
+assignment is refused. Once the lab has agreed to leave a sample alone, take it back, edit the files
+and send:
 
     tmp/main release example Kiel 1029    # with no samples named, it takes back all of Kiel's
 
 ## What is proved, and what is tested
 
-Proved, for every input:
-- An identifier is valid exactly when its check digit matches. Changing one digit of a valid one, or
-  swapping two different adjacent digits, makes it invalid.
-- In every plan, a sample's destructive analyses are at one lab, the volumes assigned from a bottle
+Proved, for every input. After each rule is where its proof stops.
+- **Identifiers.** One is valid exactly when its check digit matches. Changing one digit of a valid
+  one, or swapping two different adjacent digits, makes it invalid. The suggested corrections are
+  only tested.
+- **Mistakes.** If a row is refused, or a file can't be read to its end, no plan is made and nothing
+  is mailed. Which rows are refused, the messages, and what is read from the others are only tested.
+  That includes telling which samples share a bottle.
+- **Every plan.** A sample's destructive analyses are at one lab, the volumes assigned from a bottle
   add up to no more than it held, and no lab has more samples than its capacity. Each assignment
-  joins a real request to a real lab that accepts its analysis.
-- A manifest's entries are exactly the requests assigned to its lab, each with its own sample and
-  bottle, and its mail is addressed to that lab alone.
-- A plan keeps every assignment in the record that it was made from.
-- A dry run neither sends a mail nor saves the record.
+  joins a real request to a real lab that accepts its analysis. That the search meets the requests
+  that it should is only tested.
+- **Unmet requests.** Each request that has no lab is reported once, with its line, analysis, sample
+  and investigator. That comes before any mail, and then there is none without `--partial`. That the
+  reason given is true, and the tables that `plan` prints, are only tested.
+- **Mails.** A manifest's entries are exactly the requests assigned to its lab, each with its own
+  sample and bottle. Every mail is made from one lab's manifest, and is addressed to that lab alone.
+  `send` reports success only if the relay took every mail that was due. Which labs are due one, and
+  turning entries into the table and the attachment, are only tested.
+- **From one mailing to the next.** The step that lets a mail leave succeeds only once it has saved
+  every assignment of the plan. Saved assignments read back unchanged, a plan keeps all those in the
+  record, and `send` drops none. So until a sample is released, no later plan has a second lab
+  destroy it, however the four files are edited. That the mail waits for that step, and that the
+  same file is there for the next run, through crashes, power cuts and two runs at once, are only
+  tested.
+- **`release`** frees the named lab's assignments for the named samples, or all of that lab's if
+  none is named, and no others. It's refused, and frees nothing, just when the lab has nothing or
+  lacks one of those samples.
+- **A dry run** neither sends a mail nor saves the record.
 
 Checked on every run: the search for labs isn't proved. Each of its choices is checked against the
-rules as it enters the plan, and a bad one would stop the program before anything is mailed.
+rules as it enters the plan, and a bad one would stop the program before anything is mailed. The
+proofs don't rule out such a stop.
 
-Only tested: reading the files, which includes telling which samples share a bottle, reporting every
-bad row, and that a mistake stops the plan and the mails; the suggested corrections; that the search
-meets the requests that it should, and reports the rest; turning entries into the mail's table and
-attachment; `release`; and that the record is saved before a mail leaves, through crashes, power
-cuts and two runs at once. A script mails a cruise of 60,000 samples and 120,000 requests to 40
-labs, which takes a few seconds each time, and checks what arrives.
+Besides the examples, tests draw histories of edits, sends, failed mails, releases and power cuts on
+a small cruise, and compare the plans, refusals, mails and exit codes with a model of the rules. A
+script mails a cruise of 60,000 samples and 120,000 requests to 40 labs, which takes a few seconds
+each time, and checks what arrives. Logging in to a relay with `SMTP_LOGIN` isn't tested.
