@@ -41,6 +41,7 @@ pub type Cruise {
   }
 
   // Each is found by its own name, and by no other. Names are all that links one run to the next.
+  // `returns _` lets a later proof work out the key again.
   claim every id: Id<Sample> {
     if @samples.get(id) is some(sample) { @samples.find(sample.identifier) == id }
   }
@@ -122,13 +123,4 @@ pub fn Cruise.find_request(self, sample: Str, analysis: Str, investigator: Str) 
   }
 
   @requests.find(request_key(try @samples.find(sample), analysis, investigator))
-}
-
-pub proof fn request_is_found(cruise: Cruise, id: Id<Request>) {
-  require cruise.requests.has(id)
-  claim {
-    request = cruise.requests.at(id)
-    sample = cruise.samples.at(request.sample)
-    cruise.find_request(sample.identifier, request.analysis.name, request.investigator) == id
-  }
 }

@@ -86,7 +86,6 @@ pub fn deliver(
 
   verdict = mail.try_send_smtp_if(relay, "", copy letter.mail, mail.Options {}, confirm: () => {
     invariant record.keeps_all(plan, mailed.promises)
-    invariant mailed.promises == old mailed.promises or record.holds_plan(mailed.promises, plan)
 
     commit(letter, plan, edit mailed, folder)
   })

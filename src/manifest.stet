@@ -42,6 +42,9 @@ pub fn Manifest.of(plan: Plan, lab: Id<Lab>) -> Manifest {
     entries.push(Entry { id, request, sample, bottle: cruise.bottles.at(sample.bottle) })
   }
 
+  // Saying this before the sort keeps the proof short.
+  prove entries.all_distinct(entry => entry.id)
+
   entries.sort_by(
     entry => (cruise.samples.by_id.position_of(entry.request.sample), entry.request.line)
   )

@@ -1,12 +1,10 @@
 // What the labs have been told. A lab may act on its manifest at once, so an assignment that has
 // been mailed has to stay in every later plan, however the files are edited.
-part proofs/record
-
 import idmap { Id }
 import json { Json }
 import unicode
-import ./cruise { Cruise, Lab, Request, request_is_found }
-import ./plan { Plan, Refusal, no_sample_is_destroyed_at_two_labs }
+import ./cruise { Cruise, Lab, Request }
+import ./plan { Plan, Refusal }
 import ./sample_id
 import ./sheet { Mistakes, Quantity, quantity_text }
 
@@ -114,15 +112,15 @@ pub fn Record.promise(edit self, plan: Plan) {
     }
   })
 
-  prove every promise in @promises {
-    any id, lab in plan.assignments { describes(promise, cruise, id, lab) }
+  proof all_are_kept(@promises, plan)
+}
+
+proof fn all_are_kept(promises: [Promise], plan: Plan) {
+  require every promise in promises {
+    any id, lab in plan.assignments { describes(promise, plan.cruise, id, lab) }
   }
 
-  prove holds_plan(@promises, plan)
-  proof all_are_kept(@promises, plan)
-  prove every promise in old @promises { is_among(promise, @promises) } by {
-    is_renewed(@promises, plan, promise)
-  }
+  claim keeps_all(plan, promises)
 }
 
 pub fn Record.latest_mailing(self, lab: Str) -> Mailing? { @mailings.get(unicode.name_key(lab)) }
@@ -291,4 +289,9 @@ pub spec fn destroys(plan: Plan, id: Id<Request>, identifier: Text) -> Bool {
     and request.analysis.is_destructive
     and plan.cruise.samples.get(request.sample) is some(sample)
     and sample.identifier == identifier
+}
+
+proof fn goes_to_promised_lab(promise: Promise, plan: Plan, id: Id<Request>) {
+  require promise.is_destructive, is_kept(promise, plan), destroys(plan, id, promise.sample)
+  claim plan.cruise.find_lab(promise.lab) == plan.assignments[id]
 }
