@@ -123,11 +123,13 @@ fn send(folder: Path, options: Send) -> Outcome {
   claim if options.dry_run { mail.try_send_smtp_if never called and io.save never called }
 
   // What is mailed and saved is the plan for these files, which keeps every promise in the record.
-  claim before mailer.deliver(_, _, plan, _, _) {
+  claim before mailer.deliver(_, _, plan, current, to) {
     last make_plan returned made
       and identical(made, plan)
-      and last load_record returned loaded
+      and last load_record(from) returned loaded
+      and from == to
       and record.keeps_all(plan, loaded.promises)
+      and (current.promises == loaded.promises or record.holds_plan(current.promises, plan))
   }
 
   // The letters are that plan's, and the command is done only when the relay has taken them all.
