@@ -1,8 +1,8 @@
 // These tests run the real main on a simulated machine.
 import tasks
 import server/scenarios {
-  CommandResult, check_all_or_nothing, check_concurrent, checkpoint, mail_relay_address, read_file,
-  remove_file, run_command, set_peer, write_file,
+  CommandResult, check_all_or_nothing, check_concurrent, checkpoint, mail_relay_address, main_host,
+  read_file, remove_file, run_command, set_peer, write_file,
 }
 import ./fixtures { files_with }
 import ./history { History, Relay, Step }
@@ -281,6 +281,20 @@ test "a mail that may not have arrived is kept to, and is sent again" with scena
     set_peer("smtp", :ok)
     set_requests("Bo,1029,nutrients,5,Bergen\nAnn,1029,DIC,500,\n")
     expect run_command("{send_command} --partial").stdout == sent_to_kiel
+  })
+}
+
+test "a disk that fails just after a mail leaves hides neither that mail nor the next"
+    with scenarios {
+  with_cruise(usual_requests, () => {
+    // These two are for the save that lets Bergen's mail leave.
+    main_host().edit_disk(disk => disk.syncs_before_failure = 2)
+
+    since = checkpoint()
+    result = run_command(send_command)
+    expect since.outgoing_calls("MAIL").size == 1
+    expect result.exit_code == 4 and result.stdout == sent_to_bergen
+    expect result.stderr.contains("didn't send revision 1 to Kiel")
   })
 }
 
