@@ -132,20 +132,23 @@ fn send(folder: Path, options: Send) -> Outcome {
       and (current.promises == loaded.promises or record.holds_plan(current.promises, plan))
   }
 
-  // The letters are that plan's, and the command is done only when the relay has taken them all.
+  // The letters are that plan's. If the relay hasn't taken them all, the outcome says so.
   claim before mailer.deliver(_, letter, plan, _, _) {
     last mailer.letters_due(planned, _, _, _) returned letters
       and identical(planned, plan)
       and letters.has(letter)
   }
 
-  claim if succeeds and result is :done and not options.dry_run {
+  claim if succeeds and result is not :not_sent | :unmet and not options.dry_run {
     last mailer.letters_due returned letters and every letter in letters {
       any mailer.deliver(_, delivered, _, _, _) returned verdict {
         delivered == letter and verdict is :done(_)
       }
     }
   }
+
+  // Once the mailing has begun, no failure hides how far it got.
+  claim if fails { mailer.deliver never called }
 
   // Nothing is mailed until the unmet requests have been reported, and then only with --partial.
   claim before mailer.deliver(_, _, plan, _, _) {

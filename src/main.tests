@@ -298,6 +298,31 @@ test "a disk that fails just after a mail leaves hides neither that mail nor the
   })
 }
 
+test "wherever the disk fails, send tells the truth about each lab's mail" with scenarios {
+  // A whole send makes fewer changes than this, so the last tries have no fault.
+  working = each(0..30)
+  is_for_good = each(false, true)
+  with_cruise(usual_requests, () => {
+    main_host().edit_disk(disk => {
+      first = disk.changes_tried + working
+      disk.failing_changes = List.filled_by(if is_for_good { 100 } else { 1 }, at => first + at)
+    })
+
+    since = checkpoint()
+    result = run_command(send_command)
+    mails = since.outgoing_calls("MAIL")
+    for (address, sent) in [("b@bergen.test", sent_to_bergen), ("k@kiel.test", sent_to_kiel)] {
+      has_arrived = mails.any(call => call.text.starts_with("MAIL {address}"))
+      expect result.stdout.contains(sent) == has_arrived
+      expect result.stderr.contains("didn't send {sent.trim_prefix("sent ").trim()}") != has_arrived
+    }
+
+    expect (result.exit_code == 4) == (mails.size < 2)
+    expect (result.exit_code == 0) == result.stderr.is_empty()
+    expect working < 29 or result.exit_code == 0
+  })
+}
+
 test "a damaged record stops everything, and isn't replaced" with scenarios {
   with_cruise(usual_requests, () => {
     write_file("c/mailed.json", "[")
