@@ -39,6 +39,8 @@
   then fails. If the relay can't be reached, nothing does.
 - A mailed.json that can't be read, or has no list of promises, stops `plan`, `send` and `release`.
 - A mail that may not have arrived is sent again with the same revision, so a lab can get it twice.
+- If the relay takes a mail but that can't be recorded, `send` says both and goes on to the other
+  labs. It exits with 2, or with 4 if another mail may not have gone.
 - A lab with no samples gets no mail, unless it had a manifest before. A lab that has been removed
   from labs.csv gets none.
 - A new address or cruise name, or a corrected detail in the log, makes a new revision.

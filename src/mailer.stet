@@ -1,5 +1,6 @@
 // Works out which labs need a mail, and sends each one without ever getting ahead of the record.
 import error
+import io
 import smtp
 import server/mail
 import ./folder { save_record }
@@ -62,6 +63,9 @@ pub fn Letter.preview(self) -> Text {
   "would send {@summary}\nSubject: {@mail.subject}\n\n{@mail.text}\n"
 }
 
+// `unsaved` is why the record doesn't say that the relay took the mail, though it did.
+pub data Delivery { verdict: error.Verdict<Text>, unsaved: io.Error? = none }
+
 // The plan is saved at the last moment before the mail can leave. So no lab is told what the record
 // lacks, and a relay that can't be reached commits nobody to anything. It's the whole plan that is
 // saved, so that a run that is cut short is finished later with the same one.
@@ -71,12 +75,12 @@ pub fn deliver(
   plan: Plan,
   edit mailed: Record,
   folder: Path,
-) -> error.Verdict<Text> {
+) -> Delivery {
   proved require record.keeps_all(plan, mailed.promises)
   claim record.keeps_all(plan, mailed.promises)
   claim mailed.promises == old mailed.promises or record.holds_plan(mailed.promises, plan)
   claim before mail.try_send_smtp_if(m: sent) { sent == letter.mail }
-  claim if succeeds and result is :done(_) { mail.try_send_smtp_if returned :done(_) }
+  claim if result.verdict is :done(_) { mail.try_send_smtp_if returned :done(_) }
 
   // No save drops a promise. It has those that there were, or the whole of a plan that keeps them.
   claim before save_record(to, saved) {
@@ -92,10 +96,10 @@ pub fn deliver(
 
   if verdict is :done(_) {
     mailed.note_mailing(letter.lab, Mailing { ..letter.mailing, is_confirmed: true })
-    save_record(folder, mailed)
+    save_record(folder, mailed) catch e { return Delivery { verdict, unsaved: e } }
   }
 
-  verdict
+  Delivery { verdict }
 }
 
 // Makes the plan binding, and returns whether the letter may leave.

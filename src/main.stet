@@ -141,8 +141,8 @@ fn send(folder: Path, options: Send) -> Outcome {
 
   claim if succeeds and result is not :not_sent | :unmet and not options.dry_run {
     last mailer.letters_due returned letters and every letter in letters {
-      any mailer.deliver(_, delivered, _, _, _) returned verdict {
-        delivered == letter and verdict is :done(_)
+      any mailer.deliver(_, delivered, _, _, _) returned delivery {
+        delivered == letter and delivery.verdict is :done(_)
       }
     }
   }
@@ -176,8 +176,15 @@ fn send(folder: Path, options: Send) -> Outcome {
 
   relay = open_relay(options.no_tls)
   var outcome = Outcome.done
-  for letter in letters {
-    match mailer.deliver(relay, letter, plan, edit mailed, folder) {
+  for at, letter in letters {
+    invariant outcome is :not_sent or every earlier in letters[..at] {
+      any mailer.deliver(_, delivered, _, _, _) returned taken {
+        delivered == earlier and taken.verdict is :done(_)
+      }
+    }
+
+    delivery = mailer.deliver(relay, letter, plan, edit mailed, folder)
+    match delivery.verdict {
       :done(_) => Console.print("sent {letter.summary}")
       :give_up(e, _) | :retry(e) => {
         complain("didn't send {letter.summary}: {e}")
@@ -191,6 +198,13 @@ fn send(folder: Path, options: Send) -> Outcome {
         complain("didn't send {letter.summary}, or any after it: {e}")
         return :not_sent
       }
+    }
+
+    if delivery.unsaved is some(e) {
+      complain(
+        "couldn't record that {letter.lab} has its mail, so it may get it again: {e.unquoted()}"
+      )
+      if outcome is :done { outcome = :cannot_run }
     }
   }
 
