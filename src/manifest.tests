@@ -51,3 +51,11 @@ test "a spreadsheet won't drop an identifier's zeros, or run a cell as a formula
   expect csv.rows(manifest_for("Bergen", files).spreadsheet(), ',')[1]
     == ["'005724", "'3-4", "", "2", "5", "'=1+1", "salinity", "no", "5", "Ann"]
 }
+
+test "nor will it take a station, a cast or a bottle for a date" {
+  bottles =
+    "sample,station,cast,bottle,depth_m,bottle_ml,container\n1010,MAR12,SEP-1,OKT3,5,90,vial\n"
+  files = Files { ..files_with("Ann,1010,salinity,5,\n"), bottles }
+  expect csv.rows(manifest_for("Bergen", files).spreadsheet(), ',')[1]
+    == ["1010", "'MAR12", "'SEP-1", "'OKT3", "5", "vial", "salinity", "no", "5", "Ann"]
+}
