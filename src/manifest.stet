@@ -57,9 +57,9 @@ pub fn Manifest.sample_count(self) -> Size {
 
 table Column   | format: csv.ColumnFormat | alignment: unicode.Align {
   sample       | :codes                   | :left
-  station      | :words                   | :left
-  cast         | :words                   | :left
-  bottle       | :words                   | :left
+  station      | :codes                   | :left
+  cast         | :codes                   | :left
+  bottle       | :codes                   | :left
   depth_m      | :general                 | :right
   container    | :words                   | :left
   analysis     | :words                   | :left
