@@ -346,6 +346,30 @@ test "a record that lacks its promises is damaged, and isn't taken for an empty 
   })
 }
 
+// Expects every command that uses the record to refuse this one, and to leave it as it is.
+fn expect_damaged(saved: Str) {
+  write_file("c/mailed.json", saved)
+  since = checkpoint()
+  for command in ["plan c", send_command, "release c Kiel"] {
+    result = run_command(command)
+    expect result.exit_code == 1 and result.stderr.contains("mailed.json is damaged")
+  }
+
+  expect since.outgoing_calls("MAIL").is_empty() and read_file("c/mailed.json") == saved
+}
+
+test "a record isn't whole just because it has the word promises" with scenarios {
+  with_cruise(usual_requests, () => {
+    expect_damaged(
+      each(
+        `{"mailings":{"promises":{"revision":1,"fingerprint":""}}}`,
+        `{"promises":[]}`,
+        `{"promises":[],"mailings":{"kiel":{"revision":9223372036854775807,"fingerprint":""}}}`,
+      )
+    )
+  })
+}
+
 test "two sends at once mail each lab once" with scenarios {
   with_cruise(usual_requests, () => {
     since = checkpoint()
