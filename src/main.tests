@@ -1,4 +1,5 @@
 // These tests run the real main on a simulated machine.
+import json
 import tasks
 import server/scenarios {
   CommandResult, check_all_or_nothing, check_concurrent, checkpoint, mail_relay_address, main_host,
@@ -367,6 +368,42 @@ test "a record isn't whole just because it has the word promises" with scenarios
         `{"promises":[],"mailings":{"kiel":{"revision":9223372036854775807,"fingerprint":""}}}`,
       )
     )
+  })
+}
+
+fn field_names(tree: json.Tree) -> List<Text> {
+  :object(fields) = tree else panic("it's an object")
+  fields.names
+}
+
+// The fields come from a record that the tool saved, so any that are added later are covered too.
+test "a record that has lost any of its fields is damaged, whatever the labs are called"
+    with scenarios {
+  lab = each("hobart", "promises", "mailings")
+  with_cruise("Ann,1029,DIC,500,\n", () => {
+    write_file("c/labs.csv", files_with("", "{lab},lab@lab.test,1,DIC\n").labs)
+    expect run_command(send_command).exit_code == 0
+    saved = json.parse(read_file("c/mailed.json") else panic("it was saved")).tree()
+
+    for name in field_names(saved) {
+      var damaged = copy saved
+      _ = damaged.remove(name)
+      expect_damaged(damaged.json())
+    }
+
+    for name in field_names(saved.get("mailings")?.get(lab) else panic("it was mailed")) {
+      var damaged = copy saved
+      _ = damaged.remove_at(["mailings", lab, name])
+      expect_damaged(damaged.json())
+    }
+
+    promise = saved.get_slice("promises")?.first() else panic("it was promised")
+    for name in field_names(promise) {
+      var damaged = copy saved, partial = copy promise
+      _ = partial.remove(name)
+      _ = damaged.put("promises", :list([partial]))
+      expect_damaged(damaged.json())
+    }
   })
 }
 
