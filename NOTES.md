@@ -37,7 +37,8 @@
   blank.
 - The whole plan becomes binding just before the first mail leaves, even for a lab whose own mail
   then fails. If the relay can't be reached, nothing does.
-- A mailed.json that can't be read, or has no list of promises, stops `plan`, `send` and `release`.
+- A mailed.json that can't be read, lacks a field or has an impossible revision number stops `plan`,
+  `send` and `release`.
 - A mail that may not have arrived is sent again with the same revision, so a lab can get it twice.
 - If the relay takes a mail but that can't be recorded, `send` says both and goes on to the other
   labs. It exits with 2, or with 4 if another mail may not have gone.

@@ -17,7 +17,7 @@ pub fn load_record(folder: Path) -> Record {
   }
 
   mailed = Record.decode(saved)
-  record.check_has_promises(saved)
+  record.check_is_whole(saved)
   mailed
 }
 

@@ -365,7 +365,7 @@ test "a record isn't whole just because it has the word promises" with scenarios
       each(
         `{"mailings":{"promises":{"revision":1,"fingerprint":""}}}`,
         `{"promises":[]}`,
-        `{"promises":[],"mailings":{"kiel":{"revision":9223372036854775807,"fingerprint":""}}}`,
+        `{"promises":[],"mailings":{"kiel":{"revision":9223372036854775807,"fingerprint":"","is_confirmed":true}}}`,
       )
     )
   })
@@ -397,7 +397,7 @@ test "a record that has lost any of its fields is damaged, whatever the labs are
       expect_damaged(damaged.json())
     }
 
-    promise = saved.get_slice("promises")?.first() else panic("it was promised")
+    promise = saved.list_at("promises")?.first() else panic("it was promised")
     for name in field_names(promise) {
       var damaged = copy saved, partial = copy promise
       _ = partial.remove(name)

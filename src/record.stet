@@ -35,16 +35,23 @@ pub fn Record.new() -> Record { Record {} }
 pub fn Record.encode(self) -> Text { json.pretty(json.encode(self)) + "\n" }
 
 pub fn Record.decode(saved: [u8]) -> Record {
-  json.decode_saved<Record>(saved) catch e {
-    fail Mistakes { messages: ["{file_name} is damaged: {e}"] }
-  }
+  json.decode_saved<Record>(saved) catch e { fail damaged(e) }
 }
 
-// Every record is saved with its list of promises, even if that is empty. The saved layout would
-// let a file that has lost the list be read as promising nothing.
-pub fn check_has_promises(saved: [u8]) {
-  if not saved.contains(`"promises"`) {
-    fail Mistakes { messages: ["{file_name} is damaged: it has no list of promises"] }
+fn damaged(e: json.Error) -> Mistakes { Mistakes { messages: ["{file_name} is damaged: {e}"] } }
+
+// Every record is saved with all of its fields. But the saved layout gives some of them defaults,
+// which can't be removed, so a file that has lost its promises would decode as promising nothing.
+pub fn check_is_whole(saved: [u8]) {
+  {
+    document = json.parse(saved)
+    _ = document.at("promises").items()
+    for mailing in document.at("mailings").entries() {
+      _ = mailing.value.at("is_confirmed").bool()
+      _ = mailing.value.at("revision").int(1, Int.max_value() - 1)  // There has to be a next one.
+    }
+  } catch e {
+    fail damaged(e)
   }
 }
 
