@@ -22,6 +22,13 @@ test "a bottle is the same however its numbers are written, and the cast is opti
   expect read_cruise(Files { ..files_with(""), bottles }).bottles.by_id.size() == 1
 }
 
+test "leading zeros don't make a second bottle of one whose number is too long for an Int" {
+  number = "20270107132509000001"
+  header = "sample,station,bottle,depth_m,bottle_ml,container"
+  bottles = "{header}\n1010,7,{number},5,90,a\n1029,7,0{number},5,90,b"
+  expect read_cruise(Files { ..files_with(""), bottles }).bottles.by_id.size() == 1
+}
+
 test "mistakes in the analyses" {
   analyses = "analysis,destructive\nDIC,YES\ndic,no\noptics,maybe\nsalinity,\n"
   expect mistakes_in(Files { ..files_with(""), analyses }) == [
