@@ -29,6 +29,32 @@ test "leading zeros don't make a second bottle of one whose number is too long f
   expect read_cruise(Files { ..files_with(""), bottles }).bottles.by_id.size() == 1
 }
 
+type Zeros = Int where 0 <= it <= 25
+
+// A number of up to 45 digits, with zeros typed before it.
+data TypedNumber { zeros: Zeros, digits: u64, exponent: Zeros }
+
+fn TypedNumber.plain(self) -> Text {
+  if @digits == 0 { "0" } else { "{@digits}{"0".repeat(@exponent)}" }
+}
+
+fn TypedNumber.typed(self) -> Text { "0".repeat(@zeros) + @plain() }
+
+test "two rows share a bottle exactly when their numbers are equal, however long they are" (
+  first: TypedNumber,
+  other: TypedNumber,
+) {
+  second = each(other, TypedNumber { ..first, zeros: other.zeros })
+  columns = each("station,cast,bottle", "cast,bottle,station", "bottle,station,cast")
+  bottles = """
+    sample,{columns},depth_m,bottle_ml,container
+    1010,{first.typed()},1,1,5,90,a
+    1029,{second.typed()},1,1,5,90,b
+    """
+  count = read_cruise(Files { ..files_with(""), bottles }).bottles.by_id.size()
+  expect (count == 1) == (first.plain() == second.plain())
+}
+
 test "mistakes in the analyses" {
   analyses = "analysis,destructive\nDIC,YES\ndic,no\noptics,maybe\nsalinity,\n"
   expect mistakes_in(Files { ..files_with(""), analyses }) == [
