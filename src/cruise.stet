@@ -68,7 +68,8 @@ pub fn Cruise.new() -> Cruise { Cruise {} }
 
 // Station 007 is station 7. Otherwise one bottle could pass for two, and be drawn from twice over.
 fn position_key(typed: Str) -> Text {
-  if typed.parse_digits(10) is some(number) { "{number}" } else { unicode.name_key(typed) }
+  is_number = typed.bytes.all(byte => byte.is_digit())
+  unicode.name_key(if is_number { typed.trim_start_chars("0") } else { typed })
 }
 
 // Returns the id of the bottle at this station, cast and number, which is added if it's new.
