@@ -273,6 +273,23 @@ test "--no-tls is refused for a relay on another machine" with scenarios {
   })
 }
 
+test "a misused --no-tls is explained in the user's own terms" with scenarios {
+  (setting, why) = each(
+    (
+      "SMTP=mail.shore.test:25",
+      "a relay without TLS has to be on this machine; leave out --no-tls",
+    ),
+    (
+      "SMTP_LOGIN=me:secret@localhost",
+      "a login needs TLS; leave out --no-tls, or unset SMTP_LOGIN",
+    ),
+  )
+  with_cruise(usual_requests, () => {
+    expect run_command("SMTP=localhost:25 {setting} {send_command} --no-tls")
+      == CommandResult { exit_code: 2, stderr: "manifests: {why}\n" }
+  })
+}
+
 test "a mail that may not have arrived is kept to, and is sent again" with scenarios {
   with_cruise("Ann,1029,DIC,500,\n", () => {
     set_peer("smtp", :drop)
