@@ -115,8 +115,20 @@ fn open_relay(no_tls: Bool) -> mail.Relay {
   // This also refuses the library's SMTP=log, under which mails that never left would be recorded.
   _ = settings.peer("SMTP") else fail error.other("set SMTP to the mail relay's HOST:PORT")
 
-  relay = if no_tls { mail.relay_plain("SMTP") } else { mail.relay("SMTP") }
-  if settings.has("SMTP_LOGIN") { relay.with_login_from_env("SMTP_LOGIN") } else { relay }
+  has_login = settings.has("SMTP_LOGIN")
+  if no_tls {
+    if has_login {
+      fail error.other("a login needs TLS; leave out --no-tls, or unset SMTP_LOGIN")
+    }
+
+    // SMTP has been checked, so its host is all that can be refused here.
+    return mail.relay_plain("SMTP") catch _ {
+      fail error.other("a relay without TLS has to be on this machine; leave out --no-tls")
+    }
+  }
+
+  relay = mail.relay("SMTP")
+  if has_login { relay.with_login_from_env("SMTP_LOGIN") } else { relay }
 }
 
 fn send(folder: Path, options: Send) -> Outcome {
