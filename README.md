@@ -91,4 +91,5 @@ proofs don't rule out such a stop.
 Besides the examples, tests draw histories of edits, sends, failed mails, releases and power cuts on
 a small cruise, and compare the plans, refusals, mails and exit codes with a model of the rules. A
 script mails a cruise of 60,000 samples and 120,000 requests to 40 labs, which takes a few seconds
-each time, and checks what arrives. Logging in to a relay with `SMTP_LOGIN` isn't tested.
+each time, and checks what arrives. Another logs in to a relay, and checks that the password is sent
+only through TLS, to a relay whose certificate is trusted.
