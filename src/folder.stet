@@ -5,14 +5,18 @@ import ./plan { Plan }
 import ./planner
 import ./record { Record }
 
+fn record_path(folder: Path) -> Path { "{folder}/{record.file_name}" }
+
 pub fn load_record(folder: Path) -> Record {
+  claim before io.read(path, _) { path == record_path(folder) }
+
   // Only a missing file is taken to mean that nothing has been promised.
   claim if succeeds {
     io.read failed io.Error { reason: :missing, .. }
       or any io.read(_, _) returned saved { Record.decode(saved).promises == result.promises }
   }
 
-  saved = io.read("{folder}/{record.file_name}") catch io.Error { reason: :missing, .. } {
+  saved = io.read(record_path(folder)) catch io.Error { reason: :missing, .. } {
     return Record.new()
   }
 
@@ -24,10 +28,12 @@ pub fn load_record(folder: Path) -> Record {
 // The caller has to hold the folder's lock, from before it loaded the record.
 pub fn save_record(folder: Path, mailed: Record) {
   claim if succeeds {
-    any io.save(_, saved, _) returned _ { saved == mailed.encode().bytes }
+    any io.save(path, saved, durable) returned _ {
+      path == record_path(folder) and saved == mailed.encode().bytes and durable
+    }
   }
 
-  io.save("{folder}/{record.file_name}", mailed.encode())
+  io.save(record_path(folder), mailed.encode())
 }
 
 pub fn make_plan(folder: Path, mailed: Record) -> Plan {

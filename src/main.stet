@@ -98,6 +98,7 @@ fn report_unmet(plan: Plan) -> Bool {
 }
 
 fn show_plan(folder: Path) -> Outcome {
+  claim report_unmet.calls.size <= 1
   claim if succeeds {
     last make_plan returned plan
       and (result is :done) == report.left_out(plan).is_empty()
@@ -162,6 +163,16 @@ fn send(folder: Path, options: Send) -> Outcome {
   // Once the mailing has begun, no failure hides how far it got.
   claim if fails { mailer.deliver never called }
 
+  // The unmet requests are reported once, even in a dry run or if no mail is due. They stop the
+  // command just if there's no --partial.
+  claim report_unmet.calls.size <= 1
+  claim if succeeds {
+    last make_plan returned plan
+      and (result is :unmet) == not (options.partial or report.left_out(plan).is_empty())
+      and last report_unmet(reported) returned _
+      and identical(reported, plan)
+  }
+
   // Nothing is mailed until the unmet requests have been reported, and then only with --partial.
   claim before mailer.deliver(_, _, plan, _, _) {
     (options.partial or report.left_out(plan).is_empty())
@@ -225,8 +236,9 @@ fn send(folder: Path, options: Send) -> Outcome {
 
 fn release(folder: Path, lab: Str, samples: [Text]) -> Outcome {
   // What is saved is what was loaded, less just the promises that were named.
-  claim before save_record(_, saved) {
-    last load_record returned loaded
+  claim before save_record(to, saved) {
+    last load_record(from) returned loaded
+      and from == to
       and saved.promises
         == loaded.promises.filter(promise => not record.is_named(promise, lab, samples))
   }
