@@ -11,6 +11,24 @@
 - **Who loses when there isn't enough?** Taken as: earlier rows of the requests come first.
 - **Should a missing or repeated column, or a lone CR, also say that the rest wasn't checked?**
   Taken as yes: they stop the checking as a misplaced quote does, so rule 7 calls for it.
+- **Should the tool guard against losing mailed.json?** Taken as no. If it's deleted, left out of a
+  copy of the folder, or has assignments edited out, a second lab can be told to destroy a sample.
+  The alternative is to refuse a missing record unless `send` is told that this is the first mailing.
+- **May a lab's address change after it was mailed?** Taken as yes. If two labs' addresses were
+  mixed up and are then corrected, both mailboxes have been told to destroy the same samples, though
+  each mail names its lab. The alternative is to require a `release` first.
+- **Must a lab get its revision before a released sample goes to another?** Taken as no, since it has
+  agreed already. If its mail fails, its last manifest still lists the sample. The alternative is
+  to hold the other lab's mail.
+- **Are stations 7 and 7.0, or A7 and A07, the same?** Taken as no, and so too if they differ in
+  inner spaces or invisible characters. A bottle that is logged both ways counts as two, and can be
+  drawn from twice over. The alternative is a strict form for stations, casts and bottles.
+- **Should an unknown column be refused?** Taken as no, so that sheets can carry notes. But with
+  `labs` typed for `lab`, the labs that the requests name are ignored without a word.
+- **Must every request be met when some arrangement meets them all?** Taken as no. Say that P does
+  nutrients and salinity, Q does nutrients, and each has room for one sample. Asked for nutrients on
+  1010, nutrients on 1029 and salinity on 1029, the tool leaves the last unmet, though 1010 could go
+  to Q. The alternative is an exact search, which can be very slow on a large cruise.
 
 ## Rules that must always hold
 1. An identifier is accepted exactly when its check digit matches. Changing one digit, or swapping

@@ -71,17 +71,18 @@ Proved, for every input. After each rule is where its proof stops.
   reason given is true, and the tables that `plan` prints, are only tested.
 - **Mails.** A manifest's entries are exactly the requests assigned to its lab, each with its own
   sample and bottle. Every mail is made from one lab's manifest, and is addressed to that lab alone.
-  `send` reports success only if the relay took every mail that was due. Which labs are due one, and
-  turning entries into the table and the attachment, are only tested.
+  A `send` that begins mailing and runs to its end reports a failed mailing unless the relay took
+  every mail that was due, even if the disk fails. Which labs are due one, the messages and exit
+  codes, and turning entries into the table and the attachment, are only tested.
 - **From one mailing to the next.** The step that lets a mail leave succeeds only once it has saved
   every assignment of the plan. Saved assignments read back unchanged, a plan keeps all those in the
   record, and `send` drops none. So until a sample is released, no later plan has a second lab
   destroy it, however the four files are edited. That the mail waits for that step, and that the
-  same file is there for the next run, through crashes, power cuts and two runs at once, are only
-  tested.
+  same file is there for the next run and is accepted by it, through crashes, power cuts and two
+  runs at once, are only tested. A lab here is a name in labs.csv, whatever its address.
 - **`release`** frees the named lab's assignments for the named samples, or all of that lab's if
-  none is named, and no others. It's refused, and frees nothing, just when the lab has nothing or
-  lacks one of those samples.
+  none is named, and no others. If the lab has nothing or lacks one of those samples, it's refused
+  and frees nothing. That it otherwise goes through, given a sound record and disk, is only tested.
 - **A dry run** neither sends a mail nor saves the record.
 
 Checked on every run: the search for labs isn't proved. Each of its choices is checked against the
