@@ -13,10 +13,10 @@
   Taken as yes: they stop the checking as a misplaced quote does, so rule 7 calls for it.
 - **Should the tool guard against losing mailed.json?** Taken as no. If it's deleted, left out of a
   copy of the folder, or has assignments edited out, a second lab can be told to destroy a sample.
-  The alternative is to refuse a missing record unless `send` is told that this is the first mailing.
+  The alternative is to refuse a missing record unless `send` is told that it's the first mailing.
 - **May a lab's address change after it was mailed?** Taken as yes. If two labs' addresses were
-  mixed up and are then corrected, both mailboxes have been told to destroy the same samples, though
-  each mail names its lab. The alternative is to require a `release` first.
+  mixed up and are then corrected, both mailboxes have been told to destroy the same samples,
+  though each mail names its lab. The alternative is to require a `release` first.
 - **Must a lab get its revision before a released sample goes to another?** Taken as no, since it has
   agreed already. If its mail fails, its last manifest still lists the sample. The alternative is
   to hold the other lab's mail.

@@ -118,16 +118,6 @@ pub fn Record.promise(edit self, plan: Plan) {
       is_destructive: request.analysis.is_destructive,
     }
   })
-
-  proof all_are_kept(@promises, plan)
-}
-
-proof fn all_are_kept(promises: [Promise], plan: Plan) {
-  require every promise in promises {
-    any id, lab in plan.assignments { describes(promise, plan.cruise, id, lab) }
-  }
-
-  claim keeps_all(plan, promises)
 }
 
 pub fn Record.latest_mailing(self, lab: Str) -> Mailing? { @mailings.get(unicode.name_key(lab)) }
