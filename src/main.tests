@@ -203,6 +203,60 @@ test "a misplaced quote stops the checking, and the user is told" with scenarios
   })
 }
 
+// Logs a sample from a 1,000 mL bottle at each of these places, which are "station,cast,bottle".
+fn set_places(places: [Str]) {
+  identifiers: [Str] = ["1010", "1029", "1032", "1041", "1055", "1064"]
+  var log = "sample,station,cast,bottle,depth_m,bottle_ml,container\n"
+  for at, place in places { log.add("{identifiers[at]},{place},1500,1000,1 L glass\n") }
+  write_file("c/bottles.csv", log)
+}
+
+fn set_labs(labs: Str) { write_file("c/labs.csv", files_with("", labs).labs) }
+
+test "a bottle that is spelled two ways isn't overdrawn" with scenarios {
+  (first, second) = each(("7", "7.0"), ("A7", "A07"), ("St 7", "St7"))
+  with_cruise("Okafor,1010,DIC,600,\nOkafor,1029,DIC,600,\n", () => {
+    set_places(["{first},1,1", "{second},1,1"])
+    stdout = """
+      sample  analysis   mL  investigator  lab
+      1010    DIC       600  Okafor        Kiel
+
+      lab     samples  capacity
+      Bergen        0         2
+      Kiel          1         2
+
+      """
+    why = "its bottle has only 400 mL left"
+    stderr = "manifests: requests.csv:3: DIC on 1029 for Okafor is unmet: {why}\n"
+    expect run_command("plan c") == CommandResult { exit_code: 3, stdout, stderr }
+  })
+}
+
+test "stations that only look alike have their own bottles" with scenarios {
+  requests = ["1010", "1029", "1032", "1041", "1055", "1064"].map(id => "Okafor,{id},DIC,600,\n")
+  with_cruise(requests.join(""), () => {
+    set_labs("Kiel,k@kiel.test,6,DIC\n")
+    set_places(["7.1,1,1", "7.01,1,1", "7.10,1,1", "71,1,1", "7 1,1,1", "710,1,1"])
+    result = run_command("plan c")
+    expect result.exit_code == 0 and result.stdout.count("600  Okafor        Kiel\n") == 6
+  })
+}
+
+test "a manifest spells a bottle as its first row does" with scenarios {
+  with_cruise("Okafor,1010,DIC,500,\nOkafor,1029,DIC,500,\n", () => {
+    set_places(["St 7,1,N2", "st07,01.00,n 02"])
+    result = run_command("{send_command} --dry-run")
+    expect result.exit_code == 0
+    expect result.stdout.ends_with("""
+      sample  station  cast  bottle  depth_m  container  analysis  destructive  volume_ml  investigator
+      1010    St 7     1     N2         1500  1 L glass  DIC       yes                500  Okafor
+      1029    St 7     1     N2         1500  1 L glass  DIC       yes                500  Okafor
+
+
+      """)
+  })
+}
+
 test "send mails each lab its own samples, once" with scenarios {
   with_cruise(usual_requests, () => {
     since = checkpoint()
