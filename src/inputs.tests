@@ -29,6 +29,22 @@ test "leading zeros don't make a second bottle of one whose number is too long f
   expect read_cruise(Files { ..files_with(""), bottles }).bottles.by_id.size() == 1
 }
 
+// Whether two rows that differ in just one of station, cast and bottle are for the same bottle. The
+// answer has to be the same for all three.
+fn share_a_bottle(first: Str, second: Str) -> Bool {
+  answers = ["station,cast,bottle", "cast,bottle,station", "bottle,station,cast"].map(columns => {
+    bottles = """
+      sample,{columns},depth_m,bottle_ml,container
+      1010,{first},1,1,5,90,a
+      1029,{second},1,1,5,90,b
+      """
+    read_cruise(Files { ..files_with(""), bottles }).bottles.by_id.size() == 1
+  })
+
+  expect Set.of(answers).size == 1
+  answers[0]
+}
+
 type Zeros = Int where 0 <= it <= 25
 
 // A number of up to 45 digits, with zeros typed before it.
@@ -45,14 +61,84 @@ test "two rows share a bottle exactly when their numbers are equal, however long
   other: TypedNumber,
 ) {
   second = each(other, TypedNumber { ..first, zeros: other.zeros })
-  columns = each("station,cast,bottle", "cast,bottle,station", "bottle,station,cast")
-  bottles = """
-    sample,{columns},depth_m,bottle_ml,container
-    1010,{first.typed()},1,1,5,90,a
-    1029,{second.typed()},1,1,5,90,b
-    """
-  count = read_cruise(Files { ..files_with(""), bottles }).bottles.by_id.size()
-  expect (count == 1) == (first.plain() == second.plain())
+  expect share_a_bottle(first.typed(), second.typed()) == (first.plain() == second.plain())
+}
+
+// A name is made of parts, and names with different parts are different.
+table Part    | text: Str {
+  letter      | "é"
+  abbreviated | "st."
+  dash        | "-"
+  zero        | "0"
+  one         | "1"
+  seven       | "7"
+  ten         | "10"
+  seventy     | "70"
+  seventy_one | "71"
+  point_1     | "7.1"
+  point_01    | "7.01"
+  point_10    | "7.10"
+}
+
+fn Part.is_number(self) -> Bool { @text[0].is_digit() }
+
+table Gap    | text: Str {
+  tight      | ""
+  space      | " "
+  two_spaces | "  "
+  no_break   | "\u{a0}"
+}
+
+type Few = Int where 0 <= it <= 2
+
+// All that may vary in how a part is typed.
+data Spelling { is_upper: Bool, gap: Gap, around_point: Gap, zeros: Few, final_zeros: Few }
+
+fn spelled(parts: [Part], spellings: [Spelling]) -> Text {
+  var typed = ""
+  for at, part in parts {
+    spelling = spellings[at]
+    point = "{spelling.around_point.text}.{spelling.around_point.text}"
+    is_second_number = part.is_number() and at > 0 and parts[at - 1].is_number()
+    typed.add(if is_second_number and spelling.gap is :tight { " " } else { spelling.gap.text })
+    if part.is_number() { typed.add("0".repeat(spelling.zeros)) }
+
+    text = part.text.replace(".", point)
+    typed.add(if spelling.is_upper { unicode.upper(text) } else { text })
+    if part.is_number() and at == parts.size - 1 and spelling.final_zeros > 0 {
+      typed.add(point + "0".repeat(spelling.final_zeros))
+    }
+  }
+
+  typed
+}
+
+test "two rows share a bottle exactly when their names have the same parts, however they're typed" (
+  parts: [Part; 3],
+  last: Few,
+  first: [Spelling; 3],
+  second: [Spelling; 3],
+) {
+  name = copy parts[..last + 1]
+  var others: List<List<Part>> = [parts[..1], parts[..2], parts[..3]]
+  for at in 0..name.size {
+    for part in Part.all { others.push(name[..at] + [part] + name[at + 1..]) }
+  }
+
+  for other in others {
+    expect share_a_bottle(spelled(name, first), spelled(other, second)) == (name == other)
+  }
+}
+
+test share_a_bottle {
+  "7", "7.0.00"  => true
+  "A.07", "A.7"  => true
+  "A", "A.0"     => false
+  "A", "A0"      => false
+  "A7", "A-7"    => false
+  "7A", "7.0A"   => false
+  "71", "7 1"    => false
+  "7 0", "7.0 0" => false
 }
 
 test "mistakes in the analyses" {

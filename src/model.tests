@@ -51,7 +51,7 @@ pub data Sheets {
   sources: List<Bottle> = [:first, :first, :next_cast, :next_station],  // for each sample
   sizes: List<BottleSize> = [10, 10, 10, 10],                           // for each bottle
   requests: List<Request> = [],
-  is_respelled: Bool = false,  // names are in capitals, and some numbers have leading zeros
+  is_respelled: Bool = false,  // names are in capitals, and some numbers have extra zeros
   is_reversed: Bool = false,   // labs.csv and bottles.csv are upside down
   bad_row_in: File? = none,
 }
@@ -127,7 +127,8 @@ pub fn Sheets.address(self, lab: Lab) -> Text {
 pub fn Sheets.origin(self, sample: Sample) -> List<Text> {
   bottle = @sources[Int(sample)]
   zeros = "0".repeat(if @is_respelled { Int(sample) } else { 0 })
-  ["{zeros}{bottle.station}", "{zeros}{bottle.cast}", "{zeros}{bottle.number}", bottle.depth]
+  tail = if zeros.is_empty() { "" } else { ".{zeros}" }
+  ["{zeros}{bottle.station}", "{bottle.cast}{tail}", "{zeros}{bottle.number}{tail}", bottle.depth]
 }
 
 pub fn yes_or_no(is_so: Bool) -> Str {
