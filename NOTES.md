@@ -20,9 +20,6 @@
 - **Must a lab get its revision before a released sample goes to another?** Taken as no, since it has
   agreed already. If its mail fails, its last manifest still lists the sample. The alternative is
   to hold the other lab's mail.
-- **Are stations 7 and 7.0, or A7 and A07, the same?** Taken as no, and so too if they differ in
-  inner spaces or invisible characters. A bottle that is logged both ways counts as two, and can be
-  drawn from twice over. The alternative is a strict form for stations, casts and bottles.
 - **Should an unknown column be refused?** Taken as no, so that sheets can carry notes. But with
   `labs` typed for `lab`, the labs that the requests name are ignored without a word.
 - **Must every request be met when some arrangement meets them all?** Taken as no. Say that P does
@@ -34,7 +31,8 @@
 1. An identifier is accepted exactly when its check digit matches. Changing one digit, or swapping
    two different adjacent digits, makes it fail.
 2. No sample goes to two labs for destructive analyses, even if the files change between mailings.
-3. The labs are never asked to take more from a bottle than it held.
+3. The labs are never asked to take more from a bottle than it held, however its rows spell it,
+   within README.md's rule for comparing stations, casts and bottles.
 4. No lab gets more samples than its capacity, or an analysis that it doesn't accept.
 5. A manifest lists all that is assigned to its lab and nothing else, and goes to that lab alone.
 6. No request is dropped silently: it's assigned once, or reported with the reason.
@@ -42,8 +40,10 @@
 8. No plan is made, and nothing is mailed, from files that have a mistake.
 
 ## Other rules
-- Names of labs, analyses, investigators and columns match in any case. A station, cast or bottle
-  that is all digits matches with or without leading zeros, but an identifier's zeros count.
+- Names of labs, analyses, investigators and columns match in any case. An identifier's leading
+  zeros count.
+- In a station, cast or bottle, a digit is 0 to 9, and a space is any white space, such as a no-break
+  one. Every final `.0` is ignored, so `7.0.0` is `7`.
 - If a file has a mistake, the files after it aren't checked until it's mended.
 - A row with too few or too many cells gets that one message, with the line that it starts on, and
   none of its cells is used. If it also has a misplaced quote, the quote is reported instead.

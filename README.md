@@ -36,8 +36,17 @@ can tell where the row ends, so checking stops there, and the tool says that the
 wasn't checked. The same goes for a CR with no LF after it, and for a missing or repeated column.
 
 A sample's identifier is digits, of which the last is a Damm check digit. Samples with the same
-station, cast and bottle share that bottle's `bottle_ml`. A request that names a lab goes there or
-nowhere.
+station, cast and bottle share that bottle's `bottle_ml`, and manifests spell it as its first row
+does. In comparing those three, the tool ignores:
+- case
+- spaces, except that digits with spaces between them stay separate numbers
+- a number's leading zeros, unless they come just after a digit and a point
+- a final `.0`, `.00` and so on, after a digit.
+
+So `7` is `7.0`, and `A7` is `a 07`, but `7.1`, `7.01` and `7.10` are all different. Any other
+difference, such as `A-7` for `A7`, makes another bottle, with its own water.
+
+A request that names a lab goes there or nowhere.
 
 Earlier requests come first. Each goes to a lab that has its sample already, or else to the first
 that has room, and samples are moved between labs to make room. When samples have several requests

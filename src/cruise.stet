@@ -66,10 +66,44 @@ pub type Cruise {
 
 pub fn Cruise.new() -> Cruise { Cruise {} }
 
-// Station 007 is station 7. Otherwise one bottle could pass for two, and be drawn from twice over.
+// Stations 7, 007 and 7.0 have one key, as do St 7 and st07. Otherwise one bottle could pass for
+// two, and be drawn from twice over. 7.1, 7.01, 7.10, 71 and 7 1 each have their own.
 fn position_key(typed: Str) -> Text {
-  is_number = typed.bytes.all(byte => byte.is_digit())
-  unicode.name_key(if is_number { typed.trim_start_chars("0") } else { typed })
+  var key = ""
+  for word in unicode.words(typed) {
+    var rest = word
+    while not rest.is_empty() {
+      (others, from_number) = unicode.split_prefix_where(rest, char => not char.is_digit())
+      (digits, after) = unicode.split_prefix_where(from_number, char => char.is_digit())
+      key.add(others)
+      if not digits.is_empty() { add_number(edit key, digits) }
+      rest = after
+    }
+  }
+
+  unicode.name_key(without_final_zeros(key))
+}
+
+fn ends_with_digit(text: Str) -> Bool { text.bytes.last() is some(byte) and byte.is_digit() }
+
+fn add_number(edit key: Text, digits: Str) {
+  is_fraction = key.strip_suffix(".") is some(whole) and ends_with_digit(whole)
+  if ends_with_digit(key) { key.push(' ') }
+
+  significant = if is_fraction { digits } else { digits.trim_start_chars("0") }
+  key.add(if significant.is_empty() { "0" } else { significant })
+}
+
+// Drops each final .0, .00 and so on that follows a digit. 7.0.0 is 7.0, and so it's 7 too.
+fn without_final_zeros(key: Str) -> Str {
+  var kept = key
+  while kept.ends_with("0")
+      and kept.trim_end_chars("0").strip_suffix(".") is some(whole)
+      and ends_with_digit(whole) {
+    kept = whole
+  }
+
+  kept
 }
 
 // Returns the id of the bottle at this station, cast and number, which is added if it's new.
