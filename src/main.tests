@@ -257,6 +257,25 @@ test "a manifest spells a bottle as its first row does" with scenarios {
   })
 }
 
+test "a lab that is named under a mistyped heading is a mistake" with scenarios {
+  with_cruise("", () => {
+    requests = "Tanaka,1032,salinity,200,\nOkafor,1010,nutrients,50,kiel\n"
+    write_file("c/requests.csv", "investigator,sample,analysis,volume_ml,labs\n{requests}")
+    expect_mistakes([
+      `requests.csv:3: column "labs" names Kiel, but labs are read only from a column headed "lab"`,
+    ])
+  })
+}
+
+test "beside a lab column, even an empty one, other columns are ignored" with scenarios {
+  with_cruise("", () => {
+    header = "investigator,sample,analysis,volume_ml,lab,home"
+    write_file("c/requests.csv", "{header}\nOkafor,1010,nutrients,50,,Kiel\n")
+    result = run_command("plan c")
+    expect result.exit_code == 0 and result.stdout.contains("50  Okafor        Bergen\n")
+  })
+}
+
 test "send mails each lab its own samples, once" with scenarios {
   with_cruise(usual_requests, () => {
     since = checkpoint()
