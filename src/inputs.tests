@@ -211,6 +211,42 @@ test "a mistyped request is told which corrections are in the log" {
   expect message.ends_with(" 1029 1032 (bottles.csv has 1029 1032)")
 }
 
+// What a cell of requests.csv may hold, outside the columns that every request needs.
+table Remark  | typed: Str             | lab: Str? {
+  blank       | ""                     | none
+  bergen      | "Bergen"               | "Bergen"
+  kiel        | " kIEL "               | "Kiel"
+  mention     | "ask Kiel"             | none
+  two_lines   | "\"keep cold,\nKiel\"" | none
+  extra_break | "\"Kiel\n\""           | "Kiel"
+}
+
+test "a lab's name is never ignored unless there's a lab column" (
+  rows: List<(Remark, Remark)>,
+  has_lab_column: Bool,
+) {
+  (first, second, first_name, second_name) = each(
+    ("labs", " Send To ", `column "labs"`, `column "Send To"`),
+    ("", "", "column 1", "column 6"),
+  )
+  (lab_heading, lab_cell) = if has_lab_column { (", LAB", ",") } else { ("", "") }
+  var requests = "{first},investigator,sample,analysis,volume_ml,{second}{lab_heading}\n"
+  var expected = List<Text>()
+  for at, (left, right) in rows {
+    if not has_lab_column and (left.lab else right.lab) is some(lab) {
+      column = if left.lab is none { second_name } else { first_name }
+      why = "{column} names {lab}, but labs are read only from a column headed \"lab\""
+      expected.push("requests.csv:{requests.count("\n") + 1}: {why}")
+    }
+
+    // An investigator may share a lab's name.
+    investigator = if at == 0 { "Kiel" } else { "PI {at}" }
+    requests.add("{left.typed},{investigator},1010,DIC,5,{right.typed}{lab_cell}\n")
+  }
+
+  expect mistakes_in(Files { ..files_with(""), requests }) == expected
+}
+
 fn damaged(text: Str, position: u16, new_byte: u8?) -> Text {
   var bytes = copy text.bytes
   at = Int(position) % bytes.size
