@@ -20,8 +20,6 @@
 - **Must a lab get its revision before a released sample goes to another?** Taken as no, since it has
   agreed already. If its mail fails, its last manifest still lists the sample. The alternative is
   to hold the other lab's mail.
-- **Should an unknown column be refused?** Taken as no, so that sheets can carry notes. But with
-  `labs` typed for `lab`, the labs that the requests name are ignored without a word.
 - **Must every request be met when some arrangement meets them all?** Taken as no. Say that P does
   nutrients and salinity, Q does nutrients, and each has room for one sample. Asked for nutrients on
   1010, nutrients on 1029 and salinity on 1029, the tool leaves the last unmet, though 1010 could go
@@ -47,6 +45,8 @@
 - If a file has a mistake, the files after it aren't checked until it's mended.
 - A row with too few or too many cells gets that one message, with the line that it starts on, and
   none of its cells is used. If it also has a misplaced quote, the quote is reported instead.
+- A row with a lab's name in several ignored columns is reported for the first. A column with no
+  heading is named by its position, from 1.
 - The header is the first row that isn't blank.
 - An investigator may ask for an analysis of a sample only once. If two ask for the same one, both
   are done, and both take water.

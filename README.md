@@ -46,7 +46,9 @@ does. In comparing those three, the tool ignores:
 So `7` is `7.0`, and `A7` is `a 07`, but `7.1`, `7.01` and `7.10` are all different. Any other
 difference, such as `A-7` for `A7`, makes another bottle, with its own water.
 
-A request that names a lab goes there or nowhere.
+A request that names a lab goes there or nowhere. Labs are read only from a column headed `lab`. If
+requests.csv has no such column, a row is bad when a whole cell in an ignored column is a lab's
+name, in any case. To keep labs' names as notes, add a `lab` column, even an empty one.
 
 Earlier requests come first. Each goes to a lab that has its sample already, or else to the first
 that has room, and samples are moved between labs to make room. When samples have several requests

@@ -8,6 +8,8 @@ import ./sheet { BadRow, Row }
 
 pub data Files { analyses: Text, labs: Text, bottles: Text, requests: Text }
 
+const request_columns: [Str] = ["investigator", "sample", "analysis", "volume_ml"]
+
 // Stops after the first file that has mistakes, since the later files refer to the earlier ones.
 pub fn read_cruise(files: Files) -> Cruise {
   claim if succeeds { sheet.each_row never failed }
@@ -26,7 +28,6 @@ pub fn read_cruise(files: Files) -> Cruise {
   log_columns: [Str] = ["sample", "station", "bottle", "depth_m", "bottle_ml", "container"]
   sheet.each_row("bottles.csv", files.bottles, log_columns, row => add_sample(edit cruise, row))
 
-  request_columns: [Str] = ["investigator", "sample", "analysis", "volume_ml"]
   sheet.each_row(
     "requests.csv",
     files.requests,
@@ -115,6 +116,25 @@ fn requested_sample(cruise: Cruise, typed: Str) -> Id<Sample> {
   fail BadRow { why: sample_id.complaint(typed) + hint }
 }
 
+fn requested_lab(cruise: Cruise, row: Row) -> Id<Lab>? {
+  if row.has_column("lab") {
+    name = try row.optional("lab")
+    return cruise.find_lab(name) else fail BadRow { why: "{name} isn't in labs.csv" }
+  }
+
+  // The heading may have been mistyped, and then the sample could go to the wrong lab.
+  for (column, cell) in row.cells_outside(request_columns) {
+    if cruise.find_lab(cell) is some(lab) {
+      name = cruise.labs.at(lab).name
+      fail BadRow {
+        why: "{column} names {name}, but labs are read only from a column headed \"lab\"",
+      }
+    }
+  }
+
+  none
+}
+
 fn add_request(edit cruise: Cruise, analyses: Analyses, row: Row) {
   // A row that isn't refused becomes one more request, under its own line number.
   claim if succeeds {
@@ -123,17 +143,13 @@ fn add_request(edit cruise: Cruise, analyses: Analyses, row: Row) {
       and added.line == row.line
   }
 
-  var request = Request {
+  request = Request {
     line: row.line,
     sample: requested_sample(cruise, row.text("sample")),
     investigator: row.text("investigator"),
     analysis: analyses.named(row.text("analysis")),
     volume: volume_in(row, "volume_ml"),
-    only_lab: none,
-  }
-
-  if row.optional("lab") is some(name) {
-    request.only_lab = cruise.find_lab(name) else fail BadRow { why: "{name} isn't in labs.csv" }
+    only_lab: requested_lab(cruise, row),
   }
 
   if not cruise.add_request(request) {

@@ -12,13 +12,20 @@ pub type Quantity = Decimal(6)
 
 pub fn quantity_text(quantity: Quantity) -> Text { quantity.text().without_trailing_zeros() }
 
-pub type Row { columns: [Text], cells: [Text], pub readonly line: Int }
+// A column is found by its `key`. Its `label` is what a message calls it.
+data Column { key: Text, label: Text }
+
+fn position_of(key: Str, columns: [Column]) -> Int? {
+  columns.find_where(column => column.key == key)
+}
+
+pub type Row { columns: [Column], cells: [Text], pub readonly line: Int }
   // With a cell missing or added, the others could be taken for the wrong columns.
   claim @cells.size == @columns.size
 
 // Returns the trimmed cell, or none if it's blank or the file has no such column.
 pub fn Row.optional(self, column: Str) -> Text? {
-  cell = unicode.trim(@cells[try @columns.find(column)])
+  cell = unicode.trim(@cells[try position_of(column, @columns)])
   if cell.chars.any(char => char < ' ' or char.is_unsafe_to_print()) {
     fail BadRow { why: "{column} has a line break or another control character" }
   }
@@ -26,7 +33,17 @@ pub fn Row.optional(self, column: Str) -> Text? {
   if cell.is_empty() { none } else { cell }
 }
 
-pub fn Row.has_column(self, column: Str) -> Bool { @columns.has(column) }
+pub fn Row.has_column(self, column: Str) -> Bool { position_of(column, @columns) is not none }
+
+// Returns each cell that isn't in one of these columns, as it was typed, after its column's label.
+pub fn Row.cells_outside(self, keys: [Str]) -> List<(Str, Str)> {
+  var others = List<(Str, Str)>()
+  for at, column in @columns {
+    if not keys.has(column.key) { others.push((column.label, @cells[at])) }
+  }
+
+  others
+}
 
 pub fn Row.text(self, column: Str) -> Text {
   @optional(column) else fail BadRow { why: "{column} is blank" }
@@ -53,19 +70,24 @@ fn has_repeated_name(names: [Text]) -> Bool {
   Set.of(given).size < given.size
 }
 
-// Returns the key of each column's name. An empty name may be repeated, but a name of spaces may
-// not.
-fn read_header(edit reader: csv.Reader) -> List<Text> {
+fn column_at(position: Int, name: Str) -> Column {
+  key = unicode.name_key(name)
+  label = if key.is_empty() { "column {position + 1}" } else { "column \"{unicode.trim(name)}\"" }
+  Column { key, label }
+}
+
+// An empty name may be repeated, but a name of spaces may not.
+fn read_header(edit reader: csv.Reader) -> List<Column> {
   if not next_filled_row(edit reader) { return [] }
-  columns = reader.row.map(name => unicode.name_key(name))
-  if has_repeated_name(reader.row) or has_repeated_name(columns) {
+  columns = List.filled_by(reader.row.size, at => column_at(at, reader.row[at]))
+  if has_repeated_name(reader.row) or has_repeated_name(columns.map(column => column.key)) {
     fail csv.ParseError { line: reader.line, kind: :duplicate_column }
   }
 
   columns
 }
 
-fn use_row(columns: [Text], cells: [Text], line: Int, read_row: fn(Row) fails BadRow) {
+fn use_row(columns: [Column], cells: [Text], line: Int, read_row: fn(Row) fails BadRow) {
   if cells.size != columns.size {
     fail BadRow { why: "{csv.ErrorKind.wrong_cell_count.message()}" }
   }
@@ -89,7 +111,9 @@ pub fn each_row(file: Str, text: Str, required: [Str], read_row: fn(Row) fails B
     var reader = csv.reader(text, ',')
     columns = read_header(edit reader)
     for column in required {
-      if not columns.has(column) { messages.push("{file}: there's no column \"{column}\"") }
+      if position_of(column, columns) is none {
+        messages.push("{file}: there's no column \"{column}\"")
+      }
     }
 
     has_columns = messages.is_empty()
