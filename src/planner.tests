@@ -61,6 +61,49 @@ test "a request that was passed over gets a place that a later one frees" {
   expect labs_chosen(requests, labs) == "P Q R Q P Q"
 }
 
+const full_labs = "Bergen,b@bergen.test,1,nutrients;salinity\nKiel,k@kiel.test,1,nutrients\n"
+
+test "two samples trade places, so that one's new lab can do all of its requests" {
+  requests = "A,1010,nutrients,50,\nA,1029,nutrients,50,\nB,1029,salinity,200,\n"
+  expect labs_chosen(requests, full_labs) == "Kiel Bergen Bergen"
+}
+
+test "a trade can go around several labs" {
+  labs = """
+    Bergen,b@bergen.test,1,nutrients;optics;salinity
+    Kiel,k@kiel.test,1,nutrients;DIC
+    Oslo,o@oslo.test,1,DIC;optics
+    """
+  requests = "A,1010,nutrients,50,\nB,1032,DIC,500,\nA,1029,optics,100,\nC,1029,salinity,200,\n"
+  expect labs_chosen(requests, labs) == "Kiel Oslo Bergen Bergen"
+}
+
+test "a second destructive analysis can take the sample's other requests along" {
+  labs = "P,p@p.test,1,nutrients;DIC;optics\nQ,q@q.test,1,nutrients;optics\n"
+  requests = "A,1010,optics,5,\nA,1029,nutrients,5,\nA,1029,optics,5,\nA,1029,DIC,5,\n"
+  expect labs_chosen(requests, labs) == "Q P P P"
+}
+
+test "a request that needs a trade gets the water before a later one" {
+  requests = "A,1010,nutrients,5,\nA,1032,nutrients,5,\nB,1032,salinity,600,\nC,1032,nutrients,600,"
+  expect labs_chosen(requests, full_labs) == "Kiel Bergen Bergen -"
+}
+
+test "a request that names its lab isn't traded" {
+  (first, second) = each(("Bergen", ""), ("", "Kiel"))
+  requests = "A,1010,nutrients,50,{first}\nA,1029,nutrients,50,{second}\nB,1029,salinity,200,\n"
+  expect labs_chosen(requests, full_labs) == "Bergen Kiel -"
+}
+
+test "nor is one that was mailed" {
+  requests = "A,1010,nutrients,50,\nA,1029,nutrients,50,\nB,1029,salinity,200,\n"
+  var plan = Plan.new(inputs.read_cruise(files_with(requests, full_labs)))
+  mailed = each(0, 1)
+  plan.assign(plan.cruise.requests.by_id.id_at(mailed), plan.cruise.labs.by_id.id_at(mailed))
+  complete(edit plan)
+  expect lab_names(plan) == ["Bergen", "Kiel", "-"]
+}
+
 // The generated cruises are small, so that their requests compete.
 type Kind = nutrients | dic | salinity | optics
 type SmallLab { capacity: Int, first: Kind, others: List<Kind> } where 0 <= capacity <= 3
