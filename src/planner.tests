@@ -1,3 +1,4 @@
+import random
 import ./fixtures { files_with, usual_labs }
 import ./inputs
 
@@ -8,8 +9,13 @@ fn lab_names(plan: Plan) -> List<Text> {
   })
 }
 
-fn planned(requests: Str, labs: Str = usual_labs) -> Plan {
+// `mailed` has the position of each request that is assigned already, and that of its lab.
+fn planned(requests: Str, labs: Str = usual_labs, mailed: [(Int, Int)] = []) -> Plan {
   var plan = Plan.new(inputs.read_cruise(files_with(requests, labs)))
+  for (request, lab) in mailed {
+    plan.assign(plan.cruise.requests.by_id.id_at(request), plan.cruise.labs.by_id.id_at(lab))
+  }
+
   complete(edit plan)
   plan
 }
@@ -97,11 +103,7 @@ test "a request that names its lab isn't traded" {
 
 test "nor is one that was mailed" {
   requests = "A,1010,nutrients,50,\nA,1029,nutrients,50,\nB,1029,salinity,200,\n"
-  var plan = Plan.new(inputs.read_cruise(files_with(requests, full_labs)))
-  mailed = each(0, 1)
-  plan.assign(plan.cruise.requests.by_id.id_at(mailed), plan.cruise.labs.by_id.id_at(mailed))
-  complete(edit plan)
-  expect lab_names(plan) == ["Bergen", "Kiel", "-"]
+  expect lab_names(planned(requests, full_labs, [each((0, 0), (1, 1))])) == ["Bergen", "Kiel", "-"]
 }
 
 // The generated cruises are small, so that their requests compete.
@@ -117,7 +119,7 @@ const identifiers: [Str] = ["1010", "1029", "1032", "1041"]
 
 fn SmallLab.does(self, kind: Kind) -> Bool { @first == kind or @others.has(kind) }
 
-fn generated_plan(labs: [SmallLab], wishes: [Wish]) -> Plan {
+fn generated_plan(labs: [SmallLab], wishes: [Wish], mailed: [(Int, Int)] = []) -> Plan {
   var lab_rows = "", request_rows = ""
   for at, lab in labs {
     analyses = Kind.all.filter(kind => lab.does(kind)).map(kind => kind.name).join(";")
@@ -131,7 +133,7 @@ fn generated_plan(labs: [SmallLab], wishes: [Wish]) -> Plan {
     )
   }
 
-  planned(request_rows, lab_rows)
+  planned(request_rows, lab_rows, mailed)
 }
 
 // This is the spec's rules, on pairs of a wish and its lab. It uses none of the program's code.
@@ -185,6 +187,93 @@ test "with one request for each sample, one is unmet only if the earlier ones le
   for at, name in lab_names(generated_plan(labs, wishes)) {
     expect (name != "-") == can_all_be_met(labs, met + [wishes[at]])
     if name != "-" { met.push(wishes[at]) }
+  }
+}
+
+// Moves all that one lab has of a sample to another lab.
+fn passed(granted: [(Wish, Int)], sample: Int, from: Int, to: Int) -> List<(Wish, Int)> {
+  granted.map(((wish, lab)) => (wish, if wish.sample == sample and lab == from { to } else { lab }))
+}
+
+// Whether the rules are kept, as things are or once samples other than `traded` have been passed
+// along from the lab `from` through some of the `unvisited` labs.
+fn can_pass_along(
+  labs: [SmallLab],
+  granted: [(Wish, Int)],
+  traded: Int,
+  from: Int,
+  unvisited: [Int],
+) -> Bool {
+  is_allowed(labs, granted) or unvisited.any(to => granted.any(((wish, lab)) => {
+    rest = unvisited.filter(other => other != to)
+    lab == from
+      and wish.sample != traded
+      and can_pass_along(labs, passed(granted, wish.sample, from, to), traded, to, rest)
+  }))
+}
+
+// Tries every trade that README.md describes. With `from` the same as `to`, the sample leaves no
+// lab.
+fn can_trade_for(wish: Wish, labs: [SmallLab], granted: [(Wish, Int)]) -> Bool {
+  [0, 1, 2].any(to => [0, 1, 2].any(from => {
+    moved = passed(granted, wish.sample, from, to) + [(wish, to)]
+    can_pass_along(labs, moved, wish.sample, to, [0, 1, 2].filter(other => other != to))
+  }))
+}
+
+// Draws a cruise in which each sample's first request fills the labs, and most of the later ones
+// leave the lab open. Cruises that are drawn evenly need a trade about once in 500.
+fn crowded_cruise(edit rng: random.Rng) -> (List<SmallLab>, List<Wish>) {
+  common = Kind.all[rng.below(4)]
+  largest = rng.below(3)
+  labs = List.filled_by(3, at => SmallLab {
+    capacity: if at == largest { 2 } else { 1 },
+    first: common,
+    others: Kind.all.filter(_ => rng.chance(0.5)),
+  })
+
+  wishes = List.filled_by(8, at => Wish {
+    sample: if at < 4 { at } else { rng.below(4) },
+    kind: if at < 4 { common } else { Kind.all[rng.below(4)] },
+    hundreds: rng.between(1, 3),
+    only_lab: if rng.chance(0.1) { rng.below(3) } else { none },
+  })
+
+  (labs, wishes)
+}
+
+// Returns the position of each wish that is met, with its lab.
+fn met_wishes(labs: [SmallLab], wishes: [Wish], mailed: [(Int, Int)]) -> List<(Int, Int)> {
+  var met = List<(Int, Int)>()
+  for at, name in lab_names(generated_plan(labs, wishes, mailed)) {
+    if name.to_int() is some(lab) { met.push((at, lab)) }
+  }
+
+  met
+}
+
+test "no trade breaks a rule or undoes a request, and none is left that would meet one" (
+  seed: u64,
+) {
+  var rng = random.stream(seed, each(0..5))
+  (labs, wishes) = crowded_cruise(edit rng)
+  mailed = met_wishes(labs, wishes[..rng.below(3)], [])
+  met = met_wishes(labs, wishes, mailed)
+  expect mailed.all(pair => met.has(pair))
+
+  // From here on, a mailed wish counts as naming its lab.
+  granted = met.map(((at, lab)) => {
+    (if mailed.has((at, lab)) { Wish { ..wishes[at], only_lab: lab } } else { wishes[at] }, lab)
+  })
+
+  expect is_allowed(labs, granted)
+  is_met = List.filled_by(wishes.size, at => met.any(pair => pair.0 == at))
+  for at, wish in wishes { expect is_met[at] or not can_trade_for(wish, labs, granted) }
+
+  // While each wish in turn is met with all those before it, the later ones can't undo that.
+  for at in 1..wishes.size {
+    if met_wishes(labs, wishes[..at + 1], mailed).size <= at { break }
+    expect is_met[at]
   }
 }
 
