@@ -20,10 +20,6 @@
 - **Must a lab get its revision before a released sample goes to another?** Taken as no, since it has
   agreed already. If its mail fails, its last manifest still lists the sample. The alternative is
   to hold the other lab's mail.
-- **Must every request be met when some arrangement meets them all?** Taken as no. Say that P does
-  nutrients and salinity, Q does nutrients, and each has room for one sample. Asked for nutrients on
-  1010, nutrients on 1029 and salinity on 1029, the tool leaves the last unmet, though 1010 could go
-  to Q. The alternative is an exact search, which can be very slow on a large cruise.
 
 ## Rules that must always hold
 1. An identifier is accepted exactly when its check digit matches. Changing one digit, or swapping
@@ -36,6 +32,8 @@
 6. No request is dropped silently: it's assigned once, or reported with the reason.
 7. One run reports every bad row of a file, once each and in order, or says that it stopped early.
 8. No plan is made, and nothing is mailed, from files that have a mistake.
+9. Trading never overfills a lab, splits a sample's destructive analyses, or moves a mailed
+   assignment.
 
 ## Other rules
 - Names of labs, analyses, investigators and columns match in any case. An identifier's leading
@@ -50,6 +48,8 @@
 - The header is the first row that isn't blank.
 - An investigator may ask for an analysis of a sample only once. If two ask for the same one, both
   are done, and both take water.
+- A trade is tried in the request's own turn, so it gets water and room before a later request that
+  needs no trade.
 - A request gets its whole volume or nothing. Volumes and depths have up to six decimal places.
 - Rows for one bottle have to agree on its depth and volume. If there's a cast column, it can't be
   blank.

@@ -51,8 +51,15 @@ requests.csv has no such column, a row is bad when a whole cell in an ignored co
 name, in any case. To keep labs' names as notes, add a `lab` column, even an empty one.
 
 Earlier requests come first. Each goes to a lab that has its sample already, or else to the first
-that has room, and samples are moved between labs to make room. When samples have several requests
-each, that search can miss an arrangement that would meet more of them. Naming labs steers it.
+that has room, and samples are moved between labs to make room. Failing that, samples are traded.
+The request's sample leaves one lab, with all its requests there, for a lab that accepts those and
+the new one. Other samples are passed along from lab to lab in the same way, and the place that it
+left counts as free. A request that is met stays met, and one that was mailed or names its lab
+never moves.
+
+The search goes no further. It follows one chain of labs, and doesn't divide another sample's
+requests between labs, or take a sample out of two labs at once. So when samples have several
+requests each, it can still miss an arrangement that would meet more of them. Naming labs steers it.
 
 ## Changes after mailing
 

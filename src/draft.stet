@@ -70,6 +70,16 @@ pub fn Draft.place(
   request: Id<Request>,
   companions: [Id<Request>],
 ) -> Bool {
+  @place_with_companions(sample, request, companions) or @trade(sample, request, companions)
+}
+
+// Takes just the companions along.
+fn Draft.place_with_companions(
+  edit self,
+  sample: Id<Sample>,
+  request: Id<Request>,
+  companions: [Id<Request>],
+) -> Bool {
   home = @placed(sample).first_where(((other, _)) => companions.has(other))?.1
   if home is some(lab) {
     staying = @remove_parcel(lab, sample).filter(other => not companions.has(other))
@@ -82,21 +92,52 @@ pub fn Draft.place(
     return false
   }
 
+  @settle(lab, sample, group, moves)
+  true
+}
+
+// Takes one of the sample's parcels along whole, so that its place is free for another sample.
+fn Draft.trade(
+  edit self,
+  sample: Id<Sample>,
+  request: Id<Request>,
+  companions: [Id<Request>],
+) -> Bool {
+  for from in @parcels.lefts_of(sample) {
+    group = @parcels.at(from, sample) + [request]
+    if not companions.all(other => group.has(other)) { continue }
+
+    (lab, moves) = @find_room(sample, @labs_for(group), vacated: from) else continue
+    _ = @remove_parcel(from, sample)
+    @settle(lab, sample, group, moves)
+    return true
+  }
+
+  false
+}
+
+// Makes the moves, and puts the requests in the room that they leave.
+fn Draft.settle(edit self, lab: Id<Lab>, sample: Id<Sample>, group: [Id<Request>], moves: [Move]) {
   for move in moves { @apply(move) }
   @add(lab, sample, group)
 
   @gather(sample)
   for move in moves { @gather(move.sample) }
-  true
 }
 
-// Returns one of these labs that can take the sample, and the moves that have to be made first.
-fn Draft.find_room(self, sample: Id<Sample>, labs: [Id<Lab>]) -> (Id<Lab>, List<Move>)? {
+// Returns one of these labs that can take the sample, and the moves that have to be made first. The
+// `vacated` lab counts as having room, since the sample is about to leave it.
+fn Draft.find_room(
+  self,
+  sample: Id<Sample>,
+  labs: [Id<Lab>],
+  vacated: Id<Lab>? = none,
+) -> (Id<Lab>, List<Move>)? {
   if labs.first_where(lab => @parcels.has(lab, sample)) is some(lab) { return (lab, []) }
 
   // This is a breadth-first search for a chain of full labs that ends at one with room.
   var seen = Set.of(labs), arrivals = Map<Id<Lab>, Move>(), next = 0
-  while next < seen.size and @room[seen.key_at(next)] == 0 {
+  while next < seen.size and @room[seen.key_at(next)] == 0 and seen.key_at(next) != vacated {
     from = seen.key_at(next)
     next += 1
     for to, samples in @movable.get(from) else continue {

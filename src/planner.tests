@@ -222,7 +222,7 @@ fn can_trade_for(wish: Wish, labs: [SmallLab], granted: [(Wish, Int)]) -> Bool {
 }
 
 // Draws a cruise in which each sample's first request fills the labs, and most of the later ones
-// leave the lab open. Cruises that are drawn evenly need a trade about once in 500.
+// leave the lab open. Cruises that are drawn evenly seldom need a trade.
 fn crowded_cruise(edit rng: random.Rng) -> (List<SmallLab>, List<Wish>) {
   common = Kind.all[rng.below(4)]
   largest = rng.below(3)
