@@ -59,3 +59,22 @@ test "nor will it take a station, a cast or a bottle for a date" {
   expect csv.rows(manifest_for("Bergen", files).spreadsheet(), ',')[1]
     == ["1010", "'MAR12", "'SEP-1", "'OKT3", "5", "vial", "salinity", "no", "5", "Ann"]
 }
+
+// Returns the attachment's row for a sample that has this name as its station, cast, bottle and
+// container.
+fn row_named(name: Str) -> List<Text> {
+  header = "sample,station,cast,bottle,depth_m,bottle_ml,container"
+  bottles = "{header}\n1010,{name},{name},{name},5,90,{name}\n"
+  files = Files { ..files_with("Ann,1010,salinity,5,\n"), bottles }
+  csv.rows(manifest_for("Bergen", files).spreadsheet(), ',')[1]
+}
+
+test "ordinary station names reach the lab as they were typed" {
+  name = each("A12", "P16N", "St 8", "MARS2")
+  expect row_named(name)[1..4] == [name, name, name]
+}
+
+test "those that a spreadsheet would alter keep their '" {
+  name = each("MAR12", "3-Sept", "007", "1E5")
+  expect row_named(name)[1..4] == ["'{name}", "'{name}", "'{name}"]
+}
