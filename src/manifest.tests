@@ -78,3 +78,45 @@ test "those that a spreadsheet would alter keep their '" {
   name = each("MAR12", "3-Sept", "007", "1E5")
   expect row_named(name)[1..4] == ["'{name}", "'{name}", "'{name}"]
 }
+
+const english_months = """
+  January February March April May June July August September October November December
+  """
+
+type Month = Int where 0 <= it < 12
+type Length = Int where 1 <= it <= 9
+
+// A whole run of letters, which starts like a month's name.
+data Word { month: Month, length: Length, padding: Padding, is_upper: Bool }
+type Padding = bare | letter_before | letter_after | accent_after
+
+fn Word.typed(self) -> Text {
+  start = english_months.words().list()[@month].first_bytes(@length)
+  word = match @padding {
+    :bare => "{start}"
+    :letter_before => "x{start}"
+    :letter_after => "{start}x"
+    :accent_after => "{start}é"
+  }
+
+  if @is_upper { unicode.upper(word) } else { word }
+}
+
+fn Word.is_month(self) -> Bool { @padding is :bare and @length >= 3 }
+
+test "a name gets a ' just where a container would, or if it has a digit and a month" (
+  first: Word,
+  second: Word,
+) {
+  (name, has_digit, has_month) = each(
+    ("{first.typed()}12", true, first.is_month()),
+    ("3-{first.typed()}", true, first.is_month()),
+    ("{first.typed()}7{second.typed()}", true, first.is_month() or second.is_month()),
+    ("1 {first.typed()}_{second.typed()}.", true, first.is_month() or second.is_month()),
+    ("{first.typed()} {second.typed()}", false, first.is_month() or second.is_month()),
+    ("={first.typed()}1", true, first.is_month()),
+  )
+  row = row_named(name)
+  expected = if has_digit and has_month { "'{name}" } else { row[5] }
+  expect row[1..4] == [expected, expected, expected]
+}
