@@ -65,5 +65,5 @@
 - A new address or cruise name, or a corrected detail in the log, makes a new revision.
 - A released sample whose request is still in the files is assigned afresh, perhaps to the same lab.
 - In the attachment, a cell that a spreadsheet would run or alter as a number, such as 005724,
-  begins with a '. So does a station, cast or bottle that mixes letters and digits, since one such
-  as MAR12 would become a date. A container, analysis or investigator of that form gets none.
+  begins with a '. A container, analysis or investigator such as MAR12 gets none. A change to just
+  a ' makes a new revision.

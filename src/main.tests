@@ -304,6 +304,27 @@ test "only a lab whose manifest or address has changed gets a revision" with sce
   })
 }
 
+// The fingerprints are those that were saved when every name such as A12 had a '.
+test "of the labs that were mailed before A12 lost its ', just those with such a name are revised"
+    with scenarios {
+  with_cruise(usual_requests, () => {
+    set_places(["7,1,1", "A12,1,1", "MAR12,007,1"])
+    promises = [
+      `{"lab":"Kiel","sample":"1029","analysis":"DIC","investigator":"Ann","volume_ml":500.0,"is_destructive":true}`,
+      `{"lab":"Bergen","sample":"1032","analysis":"nutrients","investigator":"Bo","volume_ml":12.5,"is_destructive":true}`,
+    ]
+    mailings = [
+      `"bergen":{"revision":1,"fingerprint":"165c5635b8de203532da8a9ecd5af682fb1eb722e829c315b72e736476185780","is_confirmed":true}`,
+      `"kiel":{"revision":1,"fingerprint":"6cfe2dcdbb7030ba677c9f710db6a4b43b145fc3fc2475348808ada4f96997b6","is_confirmed":true}`,
+    ]
+    saved = `{"promises":[` + promises.join(",") + `],"mailings":{` + mailings.join(",") + "}}"
+    write_file("c/mailed.json", saved)
+
+    expect run_command(send_command).stdout == sent_to_kiel.replace("revision 1", "revision 2")
+    expect run_command(send_command).stdout == "no lab needs a new manifest\n"
+  })
+}
+
 test "send waits for --partial if a request is unmet, and skips a lab with no samples"
     with scenarios {
   with_cruise("Ann,1029,DIC,500,\nAnn,1010,optics,5,\n", () => {

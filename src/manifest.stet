@@ -57,15 +57,35 @@ pub fn Manifest.sample_count(self) -> Size {
 
 table Column   | format: csv.ColumnFormat | alignment: unicode.Align {
   sample       | :codes                   | :left
-  station      | :codes                   | :left
-  cast         | :codes                   | :left
-  bottle       | :codes                   | :left
+  station      | :words                   | :left
+  cast         | :words                   | :left
+  bottle       | :words                   | :left
   depth_m      | :general                 | :right
   container    | :words                   | :left
   analysis     | :words                   | :left
   destructive  | :words                   | :left
   volume_ml    | :general                 | :right
   investigator | :words                   | :left
+}
+
+const months: [Str] = [
+  "january", "february", "march", "april", "may", "june", "july", "august", "september", "october",
+  "november", "december",
+]
+
+// Whether a spreadsheet in English may take this for a date, as it does MAR12 and 3-Sept.
+fn looks_like_date(cell: Str) -> Bool {
+  if not cell.bytes.any(byte => byte.is_digit()) { return false }
+
+  key = unicode.name_key(cell)
+  unicode
+    .split_where(key, char => not unicode.is_letter(char))
+    .any(letters => letters.size >= 3 and months.any(month => month.starts_with(letters)))
+}
+
+// As a code, any cell with a digit would get a ', and A12 wouldn't match a lab's station list.
+fn Column.format_for(self, cell: Str) -> csv.ColumnFormat {
+  if self is :station | :cast | :bottle and looks_like_date(cell) { :codes } else { @format }
 }
 
 fn Entry.cell(self, column: Column) -> Text {
@@ -91,8 +111,13 @@ fn Manifest.rows(self) -> List<List<Text>> {
 }
 
 pub fn Manifest.spreadsheet(self) -> Text {
-  var writer = csv.Writer.for_people(',', Column.all.map(column => column.format))
-  for row in @rows() { writer.write_row(row) }
+  var writer = csv.Writer.for_people(',')
+  for row in @rows() {
+    // There are no nulls, but only this call takes a format for each cell.
+    formats = Column.all.map(column => column.format_for(row[Int(column)]))
+    writer.write_row_with_nulls(row, nulls: [], kinds: formats)
+  }
+
   "\u{feff}{writer.take_text()}"  // Excel needs this mark to read the file as UTF-8.
 }
 

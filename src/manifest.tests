@@ -57,7 +57,7 @@ test "nor will it take a station, a cast or a bottle for a date" {
     "sample,station,cast,bottle,depth_m,bottle_ml,container\n1010,MAR12,SEP-1,OKT3,5,90,vial\n"
   files = Files { ..files_with("Ann,1010,salinity,5,\n"), bottles }
   expect csv.rows(manifest_for("Bergen", files).spreadsheet(), ',')[1]
-    == ["1010", "'MAR12", "'SEP-1", "'OKT3", "5", "vial", "salinity", "no", "5", "Ann"]
+    == ["1010", "'MAR12", "'SEP-1", "OKT3", "5", "vial", "salinity", "no", "5", "Ann"]
 }
 
 // Returns the attachment's row for a sample that has this name as its station, cast, bottle and
