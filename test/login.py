@@ -64,7 +64,7 @@ class Relay(socketserver.BaseRequestHandler):
             connection.sendall(reply + b"\r\n")
 
 
-def send(password=PASSWORD, host="localhost", is_trusted=True, has_tls=True):
+def send(password=PASSWORD, host="localhost", is_trusted=True, has_tls=True, blames_login=False):
     """Returns the exit code, and how many logins and mails the relay was given."""
     heard.clear()
     relay.has_tls = has_tls
@@ -81,6 +81,9 @@ def send(password=PASSWORD, host="localhost", is_trusted=True, has_tls=True):
         timeout=60,
     )
     assert password not in result.stdout + result.stderr
+    if blames_login:
+        assert "the relay refused the login" in result.stderr, result.stderr
+        assert "check SMTP_LOGIN" in result.stderr and "right now" not in result.stderr
     assert all(is_encrypted or line.startswith((b"EHLO", b"STARTTLS", b"QUIT"))
                for line, is_encrypted in heard)
     assert os.path.exists("cruise/mailed.json") == (result.returncode == 0)
@@ -103,6 +106,6 @@ with socketserver.TCPServer(("127.0.0.1", 0), Relay) as relay:
     assert send(has_tls=False) == (4, 0, 0)
     assert send(is_trusted=False) == (4, 0, 0)
     assert send(host="elsewhere.test") == (2, 0, 0)
-    assert send(password="mistyped") == (4, 1, 0)
+    assert send(password="mistyped", blames_login=True) == (4, 1, 0)
     assert send() == (0, 1, 1)
     relay.shutdown()
