@@ -47,7 +47,9 @@ class Relay(socketserver.BaseRequestHandler):
         for line in lines:
             heard.append((line, is_encrypted))
             reply = b"250 ok"
-            if line.startswith(b"EHLO"):
+            if line[:4] in self.server.refusals:
+                reply = self.server.refusals[line[:4]].encode()
+            elif line.startswith(b"EHLO"):
                 offer = b"250-STARTTLS\r\n" if self.server.has_tls and not is_encrypted else b""
                 reply = b"250-relay\r\n" + offer + b"250 AUTH PLAIN"
             elif line.startswith(b"STARTTLS"):
@@ -64,10 +66,12 @@ class Relay(socketserver.BaseRequestHandler):
             connection.sendall(reply + b"\r\n")
 
 
-def send(password=PASSWORD, host="localhost", is_trusted=True, has_tls=True, blames_login=False):
+def send(password=PASSWORD, host="localhost", is_trusted=True, has_tls=True, refusals={},
+         blames_login=False):
     """Returns the exit code, and how many logins and mails the relay was given."""
     heard.clear()
     relay.has_tls = has_tls
+    relay.refusals = refusals
     settings = {
         "SMTP": f"localhost:{relay.server_address[1]}",
         "SMTP_LOGIN": f"me@ship.test:{password}@{host}",
@@ -81,8 +85,8 @@ def send(password=PASSWORD, host="localhost", is_trusted=True, has_tls=True, bla
         timeout=60,
     )
     assert password not in result.stdout + result.stderr
+    assert ("the relay refused the login" in result.stderr) == blames_login, result.stderr
     if blames_login:
-        assert "the relay refused the login" in result.stderr, result.stderr
         assert "check SMTP_LOGIN" in result.stderr and "right now" not in result.stderr
     assert all(is_encrypted or line.startswith((b"EHLO", b"STARTTLS", b"QUIT"))
                for line, is_encrypted in heard)
@@ -107,5 +111,15 @@ with socketserver.TCPServer(("127.0.0.1", 0), Relay) as relay:
     assert send(is_trusted=False) == (4, 0, 0)
     assert send(host="elsewhere.test") == (2, 0, 0)
     assert send(password="mistyped", blames_login=True) == (4, 1, 0)
+
+    # The login is blamed just when it's what was refused, and for good. The relay's own words count
+    # for nothing, and aren't shown, since they may have the password.
+    for code in [421, 432, 454, 500, 501, 504, 530, 534, 535, 538, 550, 554]:
+        reply = f"{code} {PASSWORD} (535 at sign_in)"
+        assert send(refusals={b"AUTH": reply}, blames_login=code >= 500) == (4, 1, 0)
+        assert send(refusals={b"EHLO": reply}) == (4, 0, 0)
+        for verb in [b"MAIL", b"RCPT"]:
+            assert send(refusals={verb: reply}) == (4, 1, 0)
+
     assert send() == (0, 1, 1)
     relay.shutdown()
