@@ -57,6 +57,8 @@
   then fails. If the relay can't be reached, nothing does.
 - A mailed.json that can't be read, lacks a field or has an impossible revision number stops `plan`,
   `send` and `release`.
+- Any 5xx reply to the login is a refusal for good, and a 4xx is an outage. Either way, no more labs
+  are tried. The password is never printed.
 - A mail that may not have arrived is sent again with the same revision, so a lab can get it twice.
 - If the relay takes a mail but that can't be recorded, `send` says both and goes on to the other
   labs. It exits with 2, or with 4 if another mail may not have gone.

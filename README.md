@@ -15,7 +15,8 @@ login, set `SMTP_LOGIN` to `user:password@HOST`. TLS is required, unless the rel
 machine and you pass `--no-tls`. While any request is unmet, nothing is sent without `--partial`.
 
 The exit code is 1 for a mistake in the data, 2 for a bad option, setting or file, 3 for unmet
-requests, and 4 if a mail may not have gone. After a 4, run `send` again.
+requests, and 4 if a mail may not have gone. After a 4, run `send` again. If it says that the
+relay refused the login, correct `SMTP_LOGIN` first.
 
 ## The cruise's folder
 

@@ -102,6 +102,19 @@ pub fn deliver(
   Delivery { verdict }
 }
 
+// Returns why the relay takes no mail. The library words a login that is refused for good as an
+// outage, and only its message has the reply's code and step, as in "(535 at sign_in)".
+pub fn why_busy(e: error.Error) -> Text {
+  message = "{e}"
+  (before_step, rest) = message.cut_text(" at sign_in")
+  code = before_step.last_bytes(3)
+  if rest is not none and code.starts_with("5") {
+    return "the relay refused the login ({code}); check SMTP_LOGIN"
+  }
+
+  message
+}
+
 // Makes the plan binding, and returns whether the letter may leave.
 fn commit(letter: Letter, plan: Plan, edit mailed: Record, folder: Path) -> Bool {
   proved require record.keeps_all(plan, mailed.promises)

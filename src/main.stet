@@ -218,7 +218,7 @@ fn send(folder: Path, options: Send) -> Outcome {
         outcome = :not_sent
       }
       :busy(e) => {
-        complain("didn't send {letter.summary}, or any after it: {e}")
+        complain("didn't send {letter.summary}, or any after it: {mailer.why_busy(e)}")
         return :not_sent
       }
     }
