@@ -1,25 +1,7 @@
 # Notes
 
 ## Open questions
-- **Is a sample a whole bottle?** Taken as: a sample is one labeled container, and several may be
-  drawn from one bottle. Their requests share that bottle's volume. A container's own size isn't
-  known, so it isn't checked.
-- **May a sample that one lab destroys also go to others for non-destructive analyses?** Taken as
-  yes: each lab gets its own portion, so every granted request counts against the bottle.
-- **Which check digit do the labels use?** The spec names none. Damm's is used, since it catches
-  every swap of adjacent digits, which Luhn's doesn't. Labels made by another scheme won't pass.
-- **Who loses when there isn't enough?** Taken as: earlier rows of the requests come first.
-- **Should a missing or repeated column, or a lone CR, also say that the rest wasn't checked?**
-  Taken as yes: they stop the checking as a misplaced quote does, so rule 7 calls for it.
-- **Should the tool guard against losing mailed.json?** Taken as no. If it's deleted, left out of a
-  copy of the folder, or has assignments edited out, a second lab can be told to destroy a sample.
-  The alternative is to refuse a missing record unless `send` is told that it's the first mailing.
-- **May a lab's address change after it was mailed?** Taken as yes. If two labs' addresses were
-  mixed up and are then corrected, both mailboxes have been told to destroy the same samples,
-  though each mail names its lab. The alternative is to require a `release` first.
-- **Must a lab get its revision before a released sample goes to another?** Taken as no, since it has
-  agreed already. If its mail fails, its last manifest still lists the sample. The alternative is
-  to hold the other lab's mail.
+None.
 
 ## Rules that must always hold
 1. An identifier is accepted exactly when its check digit matches. Changing one digit, or swapping
@@ -36,6 +18,10 @@
    assignment.
 
 ## Other rules
+- A sample is one labeled container, and several may be drawn from one bottle. A container's own
+  size isn't known, so it isn't checked.
+- A sample that one lab destroys may also go to others for non-destructive analyses. Each lab gets
+  its own portion, so every granted request counts against the bottle.
 - Names of labs, analyses, investigators and columns match in any case. An identifier's leading
   zeros count.
 - In a station, cast or bottle, a digit is 0 to 9, and a space is any white space, such as a no-break
@@ -65,6 +51,9 @@
 - A lab with no samples gets no mail, unless it had a manifest before. A lab that has been removed
   from labs.csv gets none.
 - A new address or cruise name, or a corrected detail in the log, makes a new revision.
+- A lab's address may change after it was mailed, with no `release`.
+- A released sample may go to another lab before the first has its revision, since that lab has
+  agreed already.
 - A released sample whose request is still in the files is assigned afresh, perhaps to the same lab.
 - In the attachment, a cell that a spreadsheet would run or alter as a number, such as 005724,
   begins with a '. A container, analysis or investigator such as MAR12 gets none. A change to just

@@ -20,7 +20,8 @@ relay refused the login, correct `SMTP_LOGIN` first.
 
 ## The cruise's folder
 
-It has four comma-separated UTF-8 files, as in example/. Other columns are ignored.
+It has four comma-separated UTF-8 files, as in example/. Other columns are ignored, unless one
+seems to be a mistyped `lab` column (see below).
 
 | File | A row for each | Columns |
 |-|-|-|
@@ -36,9 +37,11 @@ One run reports every bad row of a file, with one limit. After a misplaced or un
 can tell where the row ends, so checking stops there, and the tool says that the rest of the file
 wasn't checked. The same goes for a CR with no LF after it, and for a missing or repeated column.
 
-A sample's identifier is digits, of which the last is a Damm check digit. Samples with the same
-station, cast and bottle share that bottle's `bottle_ml`, and manifests spell it as its first row
-does. In comparing those three, the tool ignores:
+A sample's identifier is digits, of which the last is a Damm check digit. Labels that were made by
+another scheme, such as Luhn's, won't pass.
+
+Samples with the same station, cast and bottle share that bottle's `bottle_ml`, and manifests spell
+it as its first row does. In comparing those three, the tool ignores:
 - case
 - spaces, except that digits with spaces between them stay separate numbers
 - a number's leading zeros, unless they come just after a digit and a point
@@ -79,6 +82,14 @@ assignment is refused. Once the lab has agreed to leave a sample alone, take it 
 and send:
 
     tmp/main release example Kiel 1029    # with no samples named, it takes back all of Kiel's
+
+The tool doesn't guard against these:
+- If mailed.json is deleted, is left out of a copy of the folder, or has assignments edited out, a
+  second lab can be told to destroy a sample.
+- If two labs' addresses were mixed up and are then corrected, both mailboxes have been told to
+  destroy the same samples, though each mail names its lab.
+- If a lab's revision fails after a `release`, its last manifest still lists a sample that may have
+  gone to another lab.
 
 ## What is proved, and what is tested
 
