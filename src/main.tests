@@ -257,6 +257,22 @@ test "a manifest spells a bottle as its first row does" with scenarios {
   })
 }
 
+test "two mailed bottles that turn out to be one are refused, until enough is released"
+    with scenarios {
+  with_cruise("Okafor,1010,DIC,600,\nOkafor,1029,DIC,600,\n", () => {
+    set_places(["7,1,1", "8,1,1"])
+    expect run_command(send_command).exit_code == 0
+
+    set_places(["7,1,1", "7.0,1,1"])
+    refused = run_command(send_command)
+    expect refused.exit_code == 1 and refused.stderr.contains("its bottle no longer holds enough")
+
+    expect run_command("release c Kiel 1029").exit_code == 0
+    expect run_command("{send_command} --partial").stdout
+      == sent_to_kiel.replace("revision 1", "revision 2")
+  })
+}
+
 test "a lab that is named under a mistyped heading is a mistake" with scenarios {
   with_cruise("", () => {
     requests = "Tanaka,1032,salinity,200,\nOkafor,1010,nutrients,50,kiel\n"
