@@ -103,7 +103,7 @@ Proved, for every input. After each rule is where its proof stops.
 - **Every plan.** A sample's destructive analyses are at one lab, the volumes assigned from a bottle
   add up to no more than it held, and no lab has more samples than its capacity. Each assignment
   joins a real request to a real lab that accepts its analysis. That the search meets the requests
-  that it should is only tested.
+  that it should, with or without a trade, is only tested.
 - **Unmet requests.** Each request that has no lab is reported once, with its line, analysis, sample
   and investigator. That comes before any mail, and then there is none without `--partial`. That the
   reason given is true, and the tables that `plan` prints, are only tested.
@@ -128,7 +128,11 @@ rules as it enters the plan, and a bad one would stop the program before anythin
 proofs don't rule out such a stop.
 
 Besides the examples, tests draw histories of edits, sends, failed mails, releases and power cuts on
-a small cruise, and compare the plans, refusals, mails and exit codes with a model of the rules. A
-script mails a cruise of 60,000 samples and 120,000 requests to 40 labs, which takes a few seconds
-each time, and checks what arrives. Another logs in to a relay, and checks that the password is sent
-only through TLS, to a relay whose certificate is trusted.
+a small cruise, and compare the plans, refusals, mails and exit codes with a model of the rules.
+Others draw spellings of bottles, labs' names in ignored columns, names that are nearly dates, and
+crowded cruises, in which every trade is tried for each unmet request.
+
+A script mails a cruise of 60,000 samples and 120,000 requests to 40 labs, which takes a few seconds
+each time, and checks what arrives. A second trades as many samples among 40 full labs. A third logs
+in to a relay, and checks that the password is sent only through TLS, to a relay whose certificate
+is trusted, and that only a login that is refused for good is reported as one.
