@@ -67,11 +67,11 @@ requests each, it can still miss an arrangement that would meet more of them. Na
 
 ## The attachment
 
-A cell that a spreadsheet would run as a formula or alter as a number, such as `007` or `1E5`, begins
-with a `'`. So does a station, cast or bottle that could become a date: one that has a digit, and a
-whole run of letters that is an English month's name or its first three or more letters, in any
-case. `MAR12` and `3-Sept` get one, and `A12`, `St 8` and `MARS2` don't. Other languages' months,
-as in `OKT3`, aren't protected.
+A cell that a spreadsheet would run as a formula or alter as a number, such as `007` or `1E5`,
+begins with a `'`. So does a station, cast or bottle that could become a date: one that has a digit,
+and a whole run of letters that is an English month's name or its first three or more letters, in
+any case. `MAR12` and `3-Sept` get one, and `A12`, `St 8` and `MARS2` don't. Other languages'
+months, as in `OKT3`, aren't protected.
 
 ## Changes after mailing
 

@@ -1,5 +1,5 @@
 #!/usr/bin/env python3
-"""Plans cruises whose labs are full before the last requests, so that each of those needs a trade."""
+"""Plans cruises whose labs are full before the last requests, so that those need trades."""
 import csv
 import os
 import subprocess
