@@ -16,6 +16,11 @@ None.
 8. No plan is made, and nothing is mailed, from files that have a mistake.
 9. Trading never overfills a lab, splits a sample's destructive analyses, or moves a mailed
    assignment.
+10. A range row asks for every sample that it matches and doesn't skip, once, and for no other. A bad
+    row asks for nothing.
+11. A range row's plan and manifests are those that writing out its samples, one to a row, would
+    give.
+12. The summary's counts are the plan's.
 
 ## Other rules
 - A sample is one labeled container, and several may be drawn from one bottle. A container's own
@@ -34,6 +39,18 @@ None.
 - The header is the first row that isn't blank.
 - An investigator may ask for an analysis of a sample only once. If two ask for the same one, both
   are done, and both take water.
+- A `depths_m` that has only empty items, such as `;`, is blank, and so means every depth.
+- `all` means every station only when it's the list's one item. Beside others, it's a station's name.
+- A span of stations has no limit on its numbers. Digits after a digit and a point are a fraction,
+  so `7.1..7.5` is malformed. So are `A3..`, a span of depths with no start, and `0...5`, which
+  could end at 5 or at .5.
+- A sample in `except` isn't matched, so it doesn't count as one of two from a bottle, and a later
+  row may ask for it.
+- A range row with several faults is reported for the first.
+- Beside a `stations` column, a lab's name in any of the four range columns isn't taken for a
+  mistyped `lab` column.
+- Each line of the summary spells its investigator as that line's own first request does, and its
+  analysis as analyses.csv does.
 - A trade is tried in the request's own turn, so it gets water and room before a later request that
   needs no trade.
 - A request gets its whole volume or nothing. Volumes and depths have up to six decimal places.
@@ -42,7 +59,7 @@ None.
 - The whole plan becomes binding just before the first mail leaves, even for a lab whose own mail
   then fails. If the relay can't be reached, nothing does.
 - A mailed.json that can't be read, lacks a field or has an impossible revision number stops `plan`,
-  `send` and `release`.
+  `summary`, `send` and `release`.
 - Any 5xx reply to the login is a refusal for good, and a 4xx is an outage. Either way, no more labs
   are tried. The password is never printed.
 - A mail that may not have arrived is sent again with the same revision, so a lab can get it twice.
