@@ -68,7 +68,7 @@ pub fn Cruise.new() -> Cruise { Cruise {} }
 
 // Stations 7, 007 and 7.0 have one key, as do St 7 and st07. Otherwise one bottle could pass for
 // two, and be drawn from twice over. 7.1, 7.01, 7.10, 71 and 7 1 each have their own.
-fn position_key(typed: Str) -> Text {
+pub fn position_key(typed: Str) -> Text {
   var key = ""
   for word in unicode.words(typed) {
     var rest = word
@@ -86,8 +86,13 @@ fn position_key(typed: Str) -> Text {
 
 fn ends_with_digit(text: Str) -> Bool { text.bytes.last() is some(byte) and byte.is_digit() }
 
+// Whether digits that came next would be a number's fraction.
+pub fn ends_with_decimal_point(text: Str) -> Bool {
+  text.strip_suffix(".") is some(whole) and ends_with_digit(whole)
+}
+
 fn add_number(edit key: Text, digits: Str) {
-  is_fraction = key.strip_suffix(".") is some(whole) and ends_with_digit(whole)
+  is_fraction = ends_with_decimal_point(key)
   if ends_with_digit(key) { key.push(' ') }
 
   significant = if is_fraction { digits } else { digits.trim_start_chars("0") }
@@ -110,6 +115,11 @@ fn without_final_zeros(key: Str) -> Str {
 pub fn Cruise.find_or_add_bottle(edit self, bottle: Bottle) -> Id<Bottle> {
   key = (position_key(bottle.station), bottle.cast.map(position_key), position_key(bottle.number))
   @bottles.find_or_add_by(key, _ => bottle)
+}
+
+// Returns the `position_key` of the station where this sample was drawn.
+pub fn Cruise.station_of(self, sample: Id<Sample>) -> Text {
+  @bottles.name_of(@samples.at(sample).bottle).0
 }
 
 // Returns false if the identifier is taken.
