@@ -145,6 +145,18 @@ pub fn Cruise.add_request(edit self, request: Request) -> Bool {
   @requests.add(key, request) is not none
 }
 
+// Adds a request like this one for each of the samples, except those for which its investigator has
+// already asked for its analysis. Returns how many it added.
+pub fn Cruise.add_requests(edit self, like: Request, samples: [Id<Sample>]) -> Int {
+  var key = request_key(like.sample, like.analysis.name, like.investigator), count = 0
+  for sample in samples {
+    key.0 = sample
+    if @requests.find(key) is none and @add_request(Request { ..like, sample }) { count += 1 }
+  }
+
+  count
+}
+
 fn request_key(sample: Id<Sample>, analysis: Str, investigator: Str) -> (Id<Sample>, Text, Text) {
   (sample, unicode.name_key(analysis), unicode.name_key(investigator))
 }

@@ -20,3 +20,6 @@ pub fn files_with(requests: Str, labs: Str = usual_labs) -> Files {
 
 pub const usual_labs =
   "Bergen,b@bergen.test,2,nutrients;salinity\nKiel,k@kiel.test,2,DIC;nutrients\n"
+
+pub const range_header =
+  "investigator,sample,stations,depths_m,container,except,analysis,volume_ml,lab"

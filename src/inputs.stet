@@ -3,12 +3,16 @@ import idmap { Id }
 import smtp
 import unicode
 import ./cruise { Analysis, Bottle, Cruise, Lab, Milliliters, Request, Sample }
+import ./ranges { Index, Range }
 import ./sample_id { SampleId }
 import ./sheet { BadRow, Row }
 
 pub data Files { analyses: Text, labs: Text, bottles: Text, requests: Text }
 
 const request_columns: [Str] = ["investigator", "sample", "analysis", "volume_ml"]
+
+// A file that has the first needs them all, so that a mistyped heading can't widen a request.
+const range_columns: [Str] = ["stations", "depths_m", "container", "except"]
 
 // Stops after the first file that has mistakes, since the later files refer to the earlier ones.
 pub fn read_cruise(files: Files) -> Cruise {
@@ -28,11 +32,17 @@ pub fn read_cruise(files: Files) -> Cruise {
   log_columns: [Str] = ["sample", "station", "bottle", "depth_m", "bottle_ml", "container"]
   sheet.each_row("bottles.csv", files.bottles, log_columns, row => add_sample(edit cruise, row))
 
+  index = Index.of(cruise)
   sheet.each_row(
     "requests.csv",
     files.requests,
     request_columns,
-    row => add_request(edit cruise, analyses, row),
+    row => if is_range(row) {
+      add_range(edit cruise, analyses, index, row)
+    } else {
+      add_request(edit cruise, analyses, row)
+    },
+    group: range_columns,
   )
 
   cruise
@@ -123,7 +133,8 @@ fn requested_lab(cruise: Cruise, row: Row) -> Id<Lab>? {
   }
 
   // The heading may have been mistyped, and then the sample could go to the wrong lab.
-  for (column, cell) in row.cells_outside(request_columns) {
+  used = request_columns + if row.has_column("stations") { range_columns } else { [] }
+  for (column, cell) in row.cells_outside(used) {
     if cruise.find_lab(cell) is some(lab) {
       name = cruise.labs.at(lab).name
       fail BadRow {
@@ -135,6 +146,37 @@ fn requested_lab(cruise: Cruise, row: Row) -> Id<Lab>? {
   none
 }
 
+// Fails unless the row is plainly either a range or a request for one sample.
+fn is_range(row: Row) -> Bool {
+  if not row.has_column("stations") { return false }
+  if row.optional("sample") is none {
+    if row.optional("stations") is none {
+      fail BadRow { why: "sample and stations are both blank" }
+    }
+
+    return true
+  }
+
+  for column in range_columns {
+    if row.optional(column) is not none {
+      fail BadRow { why: "{column} should be blank in a row that names a sample" }
+    }
+  }
+
+  false
+}
+
+fn request_in(row: Row, sample: Id<Sample>, cruise: Cruise, analyses: Analyses) -> Request {
+  Request {
+    line: row.line,
+    sample,
+    investigator: row.text("investigator"),
+    analysis: analyses.named(row.text("analysis")),
+    volume: volume_in(row, "volume_ml"),
+    only_lab: requested_lab(cruise, row),
+  }
+}
+
 fn add_request(edit cruise: Cruise, analyses: Analyses, row: Row) {
   // A row that isn't refused becomes one more request, under its own line number.
   claim if succeeds {
@@ -143,18 +185,44 @@ fn add_request(edit cruise: Cruise, analyses: Analyses, row: Row) {
       and added.line == row.line
   }
 
-  request = Request {
-    line: row.line,
-    sample: requested_sample(cruise, row.text("sample")),
-    investigator: row.text("investigator"),
-    analysis: analyses.named(row.text("analysis")),
-    volume: volume_in(row, "volume_ml"),
-    only_lab: requested_lab(cruise, row),
-  }
-
+  request = request_in(row, requested_sample(cruise, row.text("sample")), cruise, analyses)
   if not cruise.add_request(request) {
     fail BadRow {
       why: "{request.investigator} has already asked for {request.analysis.name} on this sample",
     }
+  }
+}
+
+fn range_in(row: Row, cruise: Cruise, index: Index) -> Range {
+  excepted = row.optional("except") else ""
+  Range {
+    stations: ranges.read_stations(row.text("stations"), index),
+    depths: ranges.read_depths(row.optional("depths_m") else ""),
+    container: row.optional("container").map(name => unicode.name_key(name)),
+    left_out: Set.of(ranges.items_in(excepted).map(typed => requested_sample(cruise, typed))),
+  }
+}
+
+fn check_one_from_each_bottle(cruise: Cruise, samples: [Id<Sample>]) {
+  var firsts = Map<Id<Bottle>, Id<Sample>>()
+  for id in samples {
+    first = firsts.get_or_insert(cruise.samples.at(id).bottle, id)
+    if first != id {
+      both = "{cruise.samples.at(first).identifier} and {cruise.samples.at(id).identifier}"
+      fail BadRow { why: "container is blank, and samples {both} are from one bottle" }
+    }
+  }
+}
+
+fn add_range(edit cruise: Cruise, analyses: Analyses, index: Index, row: Row) {
+  range = range_in(row, cruise, index)
+  matched = index.matching(range)
+  first = matched.first() else fail BadRow { why: "no sample in bottles.csv matches this row" }
+  if range.container is none { check_one_from_each_bottle(cruise, matched) }
+
+  request = request_in(row, first, cruise, analyses)
+  if cruise.add_requests(request, matched) == 0 {
+    asked = "{request.investigator} has already asked for {request.analysis.name}"
+    fail BadRow { why: "{asked} on every sample that this row matches" }
   }
 }

@@ -1,5 +1,5 @@
 import tasks
-import ./fixtures { files_with }
+import ./fixtures { files_with, range_header }
 
 fn mistakes_in(files: Files) -> List<Text> {
   _ = read_cruise(files) catch e { return e.messages }
@@ -247,6 +247,91 @@ test "a lab's name is never ignored unless there's a lab column" (
   expect mistakes_in(Files { ..files_with(""), requests }) == expected
 }
 
+fn with_ranges(rows: Str) -> Files {
+  Files { ..files_with(""), requests: "{range_header}\n{rows}" }
+}
+
+// Returns each request as "line:sample".
+fn asked_by(rows: Str) -> Text {
+  cruise = read_cruise(with_ranges(rows))
+  cruise.requests.by_id.values
+    .map(request => "{request.line}:{cruise.samples.at(request.sample).identifier}")
+    .join(" ")
+}
+
+test "a range skips what an earlier row has for the same investigator and analysis" {
+  rows = """
+    Ann,1032,,,,,DIC,5,
+    ANN,,8;7,,,1029; 1010;,dic,5,
+    Ann,,all,,,1010,DIC,5,
+    Ann,1010,,,,,DIC,5,
+    Ann,,all,,60 ml hdpe,1041,salinity,5,
+    Bo,,7,10..,60 mL HDPE,,DIC,5,
+    """
+  expect asked_by(rows) == "2:1032 3:1041 4:1029 5:1010 6:1010 6:1032 7:1010 7:1032"
+}
+
+test "mistakes in range rows, which then ask for nothing" {
+  rows = """
+    Ann,,,0..200,,,DIC,5,
+    Ann,1010,7,,,,DIC,5,
+    Ann,1010,,1500,,,DIC,5,
+    Ann,1010,,,vial,,DIC,5,
+    Ann,1010,,,,1029,DIC,5,
+    Ann,,all,,,,DIC,5,
+    Ann,,8,,,5724,DIC,5,
+    Ann,,8,,,1041,DIC,5,
+    Ann,,;,,,,DIC,5,
+    Ann,,all,,vial,,DIC,5,
+    Ann,,8,,,,DIC,5,Brest
+    Ann,,all,,,1029,DIC,5,
+    Ann,1041,,,,,DIC,5,
+    Ann,,8,,,,DIC,5,
+    Ann,,7,1500,,,DIC,5,
+    """
+  expect mistakes_in(with_ranges(rows)) == [
+    "requests.csv:2: sample and stations are both blank",
+    "requests.csv:3: stations should be blank in a row that names a sample",
+    "requests.csv:4: depths_m should be blank in a row that names a sample",
+    "requests.csv:5: container should be blank in a row that names a sample",
+    "requests.csv:6: except should be blank in a row that names a sample",
+    "requests.csv:7: container is blank, and samples 1010 and 1029 are from one bottle",
+    "requests.csv:8: sample 5724 isn't in bottles.csv",
+    "requests.csv:9: no sample in bottles.csv matches this row",
+    "requests.csv:10: no sample in bottles.csv matches this row",
+    "requests.csv:11: no sample in bottles.csv matches this row",
+    "requests.csv:12: Brest isn't in labs.csv",
+    "requests.csv:14: Ann has already asked for DIC on this sample",
+    "requests.csv:15: Ann has already asked for DIC on every sample that this row matches",
+    "requests.csv:16: container is blank, and samples 1010 and 1029 are from one bottle",
+  ]
+}
+
+expect mistakes_in(with_ranges("Ann,,8,,,1010; 1039,DIC,5,"))
+  == mistakes_in(files_with("Ann,1039,DIC,5,"))
+
+test "a stations column needs the other three, even if there are no rows" {
+  column = each("depths_m", "container", "except")
+  expect mistakes_in(Files { ..files_with(""), requests: range_header.replace(column, "typo") })
+    == [
+      "requests.csv: there's no column \"{column}\"",
+      "requests.csv: the rest of this file wasn't checked",
+    ]
+}
+
+test "the range columns are ignored just if there's no stations column" {
+  bottles = "sample,station,bottle,depth_m,bottle_ml,container\n1010,Kiel,1,5,90,Bergen"
+  ranged =
+    "{range_header.trim_suffix(",lab")},note\nAnn,,Kiel,,Bergen,,DIC,5,\nBo,,all,,,,DIC,5,Kiel"
+  why = `names Kiel, but labs are read only from a column headed "lab"`
+  expect mistakes_in(Files { ..files_with(""), bottles, requests: ranged })
+    == ["requests.csv:3: column \"note\" {why}"]
+
+  plain = "investigator,sample,container,analysis,volume_ml\nAnn,1010,jar,DIC,5\nBo,1010,Kiel,DIC,5"
+  expect mistakes_in(Files { ..files_with(""), requests: plain })
+    == ["requests.csv:3: column \"container\" {why}"]
+}
+
 fn damaged(text: Str, position: u16, new_byte: u8?) -> Text {
   var bytes = copy text.bytes
   at = Int(position) % bytes.size
@@ -255,7 +340,10 @@ fn damaged(text: Str, position: u16, new_byte: u8?) -> Text {
 }
 
 test "damaged files are read or refused, without a panic" (position: u16, new_byte: u8?) {
-  var files = files_with("Ann,1029,DIC,12.5,Kiel\n")
+  var files = each(
+    files_with("Ann,1029,DIC,12.5,Kiel\n"),
+    with_ranges("Ann,,8; 1..7,5; 10..200; 1000..,,1029,DIC,12.5,Kiel\n"),
+  )
   match each(0..4) {
     0 => files.analyses = damaged(files.analyses, position, new_byte)
     1 => files.labs = damaged(files.labs, position, new_byte)

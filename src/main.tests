@@ -5,7 +5,7 @@ import server/scenarios {
   CommandResult, check_all_or_nothing, check_concurrent, checkpoint, mail_relay_address, main_host,
   read_file, remove_file, run_command, set_peer, write_file,
 }
-import ./fixtures { files_with }
+import ./fixtures { files_with, range_header }
 import ./history { History, Relay, Step }
 import ./model { Edit, Request, Sheets }
 
@@ -289,6 +289,139 @@ test "beside a lab column, even an empty one, other columns are ignored" with sc
     write_file("c/requests.csv", "{header}\nOkafor,1010,nutrients,50,,Kiel\n")
     result = run_command("plan c")
     expect result.exit_code == 0 and result.stdout.contains("50  Okafor        Bergen\n")
+  })
+}
+
+// Logs a sample for each "station,cast,bottle,depth,container", from a bottle with plenty of water.
+fn set_log(rows: [Str], first_number: Int = 101) {
+  var log = "sample,station,cast,bottle,depth_m,container,bottle_ml\n"
+  for at, row in rows {
+    log.add("{sample_id.label("{first_number + at}") else panic("it's digits")},{row},10000\n")
+  }
+
+  write_file("c/bottles.csv", log)
+}
+
+const two_stations: [Str] = [
+  "3,1,1,1500,HDPE", "3,1,1,1500,glass", "3,1,2,200,HDPE", "3,1,2,200,glass", "4,1,1,1000,HDPE",
+  "4,1,2,10.5,HDPE",
+]
+
+fn set_ranges(rows: Str) { write_file("c/requests.csv", "{range_header}\n{rows}") }
+
+fn set_capacities(bergen: Int, kiel: Int) {
+  set_labs(
+    "Bergen,b@bergen.test,{bergen},nutrients;salinity\nKiel,k@kiel.test,{kiel},DIC;nutrients\n"
+  )
+}
+
+test "a range row asks for the samples at its stations and depths, in its container"
+    with scenarios {
+  with_cruise("", () => {
+    set_capacities(9, 9)
+    set_log([
+      "A12,1,1,200,glass", "A12,1,1,200,HDPE", "A12,1,2,200.5,glass", "a 07,2,1,10,Glass",
+      "A7.5,1,1,50,glass", "7,1,1,50,glass", "A13,1,1,50,glass", "A100,1,1,50,glass",
+      "A4,1,1,1000,glass", "A4,1,2,9.5,glass", "B2,1,1,5,glass",
+    ])
+    set_ranges("Lindqvist,,b02; A3 .. A12;,5; 10..200; 1000..,GLASS,,DIC,500,\n")
+    stdout = """
+      sample  analysis   mL  investigator  lab
+      1010    DIC       500  Lindqvist     Kiel
+      1041    DIC       500  Lindqvist     Kiel
+      1093    DIC       500  Lindqvist     Kiel
+      1119    DIC       500  Lindqvist     Kiel
+
+      lab     samples  capacity
+      Bergen        0         9
+      Kiel          4         9
+
+      """
+    expect run_command("plan c") == CommandResult { stdout }
+  })
+}
+
+test "exceptions and priorities go first, and an unmet request has its range's line"
+    with scenarios {
+  with_cruise("", () => {
+    set_capacities(2, 1)
+    set_log(two_stations)
+    set_ranges("""
+      Okafor,1055,,,,,nutrients,100,Kiel
+      Okafor,,ALL,0..200,HDPE,,nutrients,60,
+      Okafor,,all,,HDPE,,nutrients,50,
+      """)
+    stdout = """
+      sample  analysis    mL  investigator  lab
+      1055    nutrients  100  Okafor        Kiel
+      1032    nutrients   60  Okafor        Bergen
+      1064    nutrients   60  Okafor        Bergen
+
+      lab     samples  capacity
+      Bergen        2         2
+      Kiel          1         1
+
+      """
+    why = "there's no room at Bergen or Kiel"
+    stderr = "manifests: requests.csv:4: nutrients on 1010 for Okafor is unmet: {why}\n"
+    expect run_command("plan c") == CommandResult { exit_code: 3, stdout, stderr }
+  })
+}
+
+test "after a mailing, a range takes in new samples, and can't let go of a mailed one"
+    with scenarios {
+  with_cruise("", () => {
+    set_capacities(0, 2)
+    set_log(two_stations[4..], first_number: 105)
+    set_ranges("Okafor,,3..4,,HDPE,,nutrients,50,\n")
+    expect run_command(send_command).stdout == sent_to_kiel.replace("1 sample", "2 samples")
+
+    set_capacities(1, 2)
+    set_log(two_stations)
+    stdout = """
+      sample  analysis   mL  investigator  lab
+      1010    nutrients  50  Okafor        Bergen
+      1055    nutrients  50  Okafor        Kiel
+      1064    nutrients  50  Okafor        Kiel
+
+      lab     samples  capacity
+      Bergen        1         1
+      Kiel          2         2
+
+      """
+    why = "there's no room at Bergen or Kiel"
+    stderr = "manifests: requests.csv:2: nutrients on 1032 for Okafor is unmet: {why}\n"
+    expect run_command("plan c") == CommandResult { exit_code: 3, stdout, stderr }
+
+    set_ranges("Okafor,,3..4,{each("0..999,HDPE,", ",HDPE,1055")},nutrients,50,\n")
+    expect run_command("plan c") == refusal([
+      "mailed.json: nutrients on 1055 for Okafor is promised to Kiel, but it's no longer requested",
+      "undo those edits, or use `release` once the lab has agreed to leave a sample alone",
+    ])
+
+    expect run_command("release c Kiel 1055").exit_code == 0
+    released = run_command("plan c")
+    expect released.exit_code == 0 and not released.stdout.contains("1055")
+  })
+}
+
+test "a bad range row, or a mistyped heading, stops a mailing" with scenarios {
+  with_cruise("", () => {
+    set_log(two_stations)
+    set_ranges("Okafor,,4,,,,nutrients,50,\nTanaka,,3..4,1000..,,,salinity,200,\n")
+    expect_mistakes([
+      "requests.csv:3: container is blank, and samples 1010 and 1029 are from one bottle",
+    ])
+
+    set_ranges("Okafor,,all,,HDPE,1039,nutrients,50,\n")
+    expect_mistakes(["requests.csv:2: {sample_id.complaint("1039")} (bottles.csv has 1029 1032)"])
+
+    header = range_header.replace("depths_m", "depth_m")
+    write_file("c/requests.csv", "{header}\nOkafor,,all,0..200,HDPE,,nutrients,50,\n")
+    expect_mistakes([
+      `requests.csv: there's no column "depths_m"`,
+      "requests.csv: the rest of this file wasn't checked",
+    ])
   })
 }
 

@@ -96,9 +96,16 @@ fn use_row(columns: [Column], cells: [Text], line: Int, read_row: fn(Row) fails 
 }
 
 // Passes each row to `read_row`, and then fails if any had a mistake. The file may have other
-// columns besides `required`, and in any order. If the header has a mistake, or a row's end can't
-// be found, the last message says that the rest wasn't checked.
-pub fn each_row(file: Str, text: Str, required: [Str], read_row: fn(Row) fails BadRow) {
+// columns besides `required`, and in any order. If it has the first column of `group`, it needs all
+// of those too. If the header has a mistake, or a row's end can't be found, the last message says
+// that the rest wasn't checked.
+pub fn each_row(
+  file: Str,
+  text: Str,
+  required: [Str],
+  read_row: fn(Row) fails BadRow,
+  group: [Str] = [],
+) {
   // A bad row is never just left out, and a file that can't be read to its end is never accepted.
   claim if succeeds {
     use_row never failed and next_filled_row never failed and last next_filled_row returned false
@@ -110,7 +117,8 @@ pub fn each_row(file: Str, text: Str, required: [Str], read_row: fn(Row) fails B
     // csv.named_reader can't go on after a row that has the wrong number of cells.
     var reader = csv.reader(text, ',')
     columns = read_header(edit reader)
-    for column in required {
+    has_group = group.first() is some(first) and position_of(first, columns) is not none
+    for column in required + if has_group { group } else { [] } {
       if position_of(column, columns) is none {
         messages.push("{file}: there's no column \"{column}\"")
       }
