@@ -82,6 +82,31 @@ pub fn tasks_shown(sheets: Sheets, shown: CommandResult) -> List<Task> {
   tasks
 }
 
+// Expects `summary` to count the tasks that `plan` has shown.
+fn expect_summary(sheets: Sheets, tasks: [Task]) {
+  stations = Set.of(sheets.logged_samples().map(sample => sheets.station(sample)))
+  groups = sheets.requests
+    .map(request => request.wish)
+    .group_by(wish => (wish.investigator, wish.analysis))
+  lines = groups.map(((investigator, analysis), wishes) => {
+    unmet = wishes.filter(wish => not tasks.any(task => task.wish == wish))
+    short_at = stations.filter_map(station => {
+      count = unmet.count(wish => sheets.station(wish.sample) == station)
+      first = try sheets.logged_samples().first_where(sample => sheets.station(sample) == station)
+      if count == 0 { none } else { "{sheets.origin(first)[0]} ({count})" }
+    })
+
+    names = sheets.spelling("{investigator.name} {analysis.name}")
+    "{names} {wishes.size} {wishes.size - unmet.size} {short_at.join("; ")}".words()
+      .map(word => "{word}")
+  })
+
+  shown = run_command("summary c")
+  expect table_in(shown.stdout, "investigator analysis asked met short at") == lines
+  expect shown.stderr == ""
+    and shown.exit_code == if tasks.size < sheets.requests.size { 3 } else { 0 }
+}
+
 // Expects a command to have found mistakes in this file alone, and to have done nothing else.
 pub fn expect_refusal(result: CommandResult, file: Str) {
   expect result.exit_code == 1 and result.stdout == ""
@@ -216,11 +241,12 @@ fn History.send(edit self, relay: Relay, options: Str) {
   shown = run_command("plan c")
   if @obstacle() is some(file) {
     expect_refusal(shown, file)
-    expect @send_nothing(options) == shown
+    expect @send_nothing(options) == shown and run_command("summary c") == shown
     return
   }
 
   tasks = tasks_shown(@sheets, shown)
+  expect_summary(@sheets, tasks)
   expect @binding.all(task => tasks.has(task))
   if tasks.size < @sheets.requests.size and not options.contains("--partial") {
     result = @send_nothing(options)

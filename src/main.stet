@@ -13,6 +13,7 @@ import ./record
 import ./report
 import ./sample_id
 import ./sheet { Mistakes }
+import ./summary
 
 // The record is the only file that is written, and each way of writing it has claims on what it
 // saves. There is also just one way to mail.
@@ -28,6 +29,7 @@ type Command =
   | label(numbers: Words)  // add a check digit to each number
   | check(identifiers: Words)  // check identifiers, and suggest corrections
   | plan(folder: cli.File)  // show which lab would get which samples
+  | summary(folder: cli.File)  // show who is short of samples, and at which stations
   | send(folder: cli.File, Send)  // mail each lab its manifest, unless it's up to date
   | release(folder: cli.File, lab: Text, samples: List<Text>)  // take samples back from a lab
 
@@ -110,6 +112,13 @@ fn show_plan(folder: Path) -> Outcome {
   io.write_stdout(report.tables(plan))
 
   if report_unmet(plan) { :unmet } else { :done }
+}
+
+fn show_summary(folder: Path) -> Outcome {
+  plan = make_plan(folder, load_record(folder))
+  io.write_stdout(summary.as_table(plan))
+
+  if plan.cruise.requests.by_id.ids().all(id => plan.assignments.has(id)) { :done } else { :unmet }
 }
 
 fn open_relay(no_tls: Bool) -> mail.Relay {
@@ -258,6 +267,7 @@ fn run(command: Command) -> Outcome {
     :label(numbers) => label(numbers)
     :check(identifiers) => check(identifiers)
     :plan(folder) => show_plan(folder.path())
+    :summary(folder) => show_summary(folder.path())
     :send(folder, options) => send(folder.path(), options)
     :release(folder, lab, samples) => release(folder.path(), lab, samples)
   }

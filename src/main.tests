@@ -104,10 +104,10 @@ fn refusal(messages: [Text]) -> CommandResult {
   CommandResult { exit_code: 1, stderr: messages.map(message => "manifests: {message}\n").join("") }
 }
 
-// Expects plan and send to print just these mistakes, and to mail and save nothing.
+// Expects plan, summary and send to print just these mistakes, and to mail and save nothing.
 fn expect_mistakes(messages: [Text]) {
   since = checkpoint()
-  for command in ["plan c", send_command, "{send_command} --dry-run --partial"] {
+  for command in ["plan c", "summary c", send_command, "{send_command} --dry-run --partial"] {
     expect run_command(command) == refusal(messages)
   }
 
@@ -394,7 +394,7 @@ test "after a mailing, a range takes in new samples, and can't let go of a maile
     expect run_command("plan c") == CommandResult { exit_code: 3, stdout, stderr }
 
     set_ranges("Okafor,,3..4,{each("0..999,HDPE,", ",HDPE,1055")},nutrients,50,\n")
-    expect run_command("plan c") == refusal([
+    expect run_command(each("plan c", "summary c")) == refusal([
       "mailed.json: nutrients on 1055 for Okafor is promised to Kiel, but it's no longer requested",
       "undo those edits, or use `release` once the lab has agreed to leave a sample alone",
     ])
@@ -422,6 +422,52 @@ test "a bad range row, or a mistyped heading, stops a mailing" with scenarios {
       `requests.csv: there's no column "depths_m"`,
       "requests.csv: the rest of this file wasn't checked",
     ])
+  })
+}
+
+test "summary counts each investigator's analyses, and says where they're short" with scenarios {
+  with_cruise("", () => {
+    set_capacities(9, 1)
+    set_log([
+      "12,1,1,5,HDPE", "12,1,1,5,glass", "07,1,1,5,HDPE", "7.0,1,2,50,glass", "7,2,1,100,glass",
+      "12,1,2,50,glass", "7,2,2,500,HDPE",
+    ])
+    set_ranges("""
+      Okafor,,all,,HDPE,1078,nutrients,50,Bergen
+      Lindqvist,,1..20,,glass,,DIC,500,
+      Okafor,,7,500,,,salinity,200,
+      OKAFOR,1029,,,,,salinity,200,
+      """)
+    stdout = """
+      investigator  analysis   asked  met  short at
+      Okafor        nutrients      2    2
+      Lindqvist     DIC            4    1  12 (1); 07 (2)
+      Okafor        salinity       2    2
+
+      """
+    expect run_command("summary c") == CommandResult { exit_code: 3, stdout }
+    expect read_file("c/mailed.json") is none
+  })
+}
+
+test "summary exits with 0 if nobody is short, and with 2 for a missing file" with scenarios {
+  with_cruise("ann,1029,dic,5,\nBo,1032,DIC,5,\nAnn,1032,DIC,5,\nANN,1032,salinity,5,\n", () => {
+    stdout = """
+      investigator  analysis  asked  met  short at
+      ann           DIC           2    2
+      Bo            DIC           1    1
+      ANN           salinity      1    1
+
+      """
+    expect run_command("summary c") == CommandResult { stdout }
+
+    set_requests("")
+    expect run_command("summary c")
+      == CommandResult { stdout: "investigator  analysis  asked  met  short at\n" }
+
+    remove_file("c/labs.csv")
+    expect run_command("summary c")
+      == CommandResult { exit_code: 2, stderr: "manifests: c/labs.csv: no such file or folder\n" }
   })
 }
 
@@ -611,7 +657,7 @@ test "a record that lacks its promises is damaged, and isn't taken for an empty 
 fn expect_damaged(saved: Str) {
   write_file("c/mailed.json", saved)
   since = checkpoint()
-  for command in ["plan c", send_command, "release c Kiel"] {
+  for command in ["plan c", "summary c", send_command, "release c Kiel"] {
     result = run_command(command)
     expect result.exit_code == 1 and result.stderr.contains("mailed.json is damaged")
   }

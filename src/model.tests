@@ -123,6 +123,8 @@ pub fn Sheets.address(self, lab: Lab) -> Text {
   "{if @labs[Int(lab)].has_moved { "new" } else { "samples" }}@{lab.name}.test"
 }
 
+pub fn Sheets.station(self, sample: Sample) -> Int { @sources[Int(sample)].station }
+
 // The station, cast, bottle and depth in this sample's row of the log.
 pub fn Sheets.origin(self, sample: Sample) -> List<Text> {
   bottle = @sources[Int(sample)]
