@@ -8,6 +8,7 @@ import server/scenarios {
 import ./fixtures { files_with, range_header }
 import ./history { History, Relay, Step }
 import ./model { Edit, Request, Sheets }
+import ./range_model { Logged, Row }
 
 fn with_tool(scene: fn()) { scenarios.run(main, autostart: false, scene) }
 
@@ -827,5 +828,49 @@ test "through a history of edits, sends and releases, the labs are told what the
       history.clear_the_way(round.prefers_releasing)
       history.follow(:send(:works))
     }
+  })
+}
+
+// Returns what each command shows for these rows.
+fn results_for(rows: [Row]) -> List<CommandResult> {
+  write_file("c/requests.csv", range_model.requests_csv(rows))
+  ["plan c", "summary c", "{send_command} --dry-run --partial"].map(command => run_command(command))
+}
+
+test "range rows give the plan and manifests that their samples would, one to a row" (
+  log: [Logged; 8],
+  rows: [Row; 10],
+) with scenarios {
+  with_cruise("", () => {
+    set_labs(fixtures.usual_labs + "Hobart,h@hobart.test,5,nutrients;DIC;salinity\n")
+    write_file("c/bottles.csv", range_model.bottles_csv(log))
+    written = range_model.written_out(rows, log)
+
+    var good = List<Row>(), bad_lines = List<Text>(), source_lines = List<Int>()
+    for at, row in rows {
+      if written[at].is_empty() { bad_lines.push("{at + 2}") } else { good.push(row) }
+      source_lines.grow_by(written[at].size, good.size + 1)
+    }
+
+    for result in results_for(rows) {
+      refused = result.stderr.lines().filter(_ => result.exit_code == 1)
+      expect refused.map(line => "{line.split_text(":")[2]}") == bad_lines
+    }
+
+    // Only the line numbers may differ.
+    var expected = results_for(written.flat_map(samples => samples))
+    for edit result in expected {
+      expect result.exit_code is 0 | 3
+      result.stderr = result.stderr.lines()
+        .map(line => {
+          (number, some(rest)) = line.trim_prefix("manifests: requests.csv:").cut(':')
+            else panic("it's an unmet request")
+          at = (number.to_int() else panic("it's a line number")) - 2
+          "manifests: requests.csv:{source_lines[at]}:{rest}\n"
+        })
+        .join("")
+    }
+
+    expect results_for(good) == expected
   })
 }
