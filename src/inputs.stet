@@ -204,10 +204,10 @@ fn range_in(row: Row, cruise: Cruise, index: Index) -> Range {
 }
 
 fn check_one_from_each_bottle(cruise: Cruise, samples: [Id<Sample>]) {
-  var firsts = Map<Id<Bottle>, Id<Sample>>()
+  var firsts = List<Id<Sample>?>.filled(cruise.bottles.by_id.size(), none)
   for id in samples {
-    first = firsts.get_or_insert(cruise.samples.at(id).bottle, id)
-    if first != id {
+    bottle = cruise.bottles.by_id.position_of(cruise.samples.at(id).bottle)
+    if replace(edit firsts[bottle], id) is some(first) {
       both = "{cruise.samples.at(first).identifier} and {cruise.samples.at(id).identifier}"
       fail BadRow { why: "container is blank, and samples {both} are from one bottle" }
     }

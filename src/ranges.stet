@@ -1,7 +1,7 @@
 // Finds the samples that a range row of requests.csv matches.
 import idmap { Id }
 import unicode
-import ./cruise { Bottle, Cruise, Sample, ends_with_decimal_point, position_key }
+import ./cruise { Cruise, Sample, ends_with_decimal_point, position_key }
 import ./sheet { BadRow, Quantity }
 
 // Returns the items of a list that is separated by semicolons.
@@ -9,29 +9,22 @@ pub fn items_in(cell: Str) -> List<Str> {
   cell.split(';').map(item => unicode.trim(item)).filter(item => not item.is_empty())
 }
 
-// It may be of any length. With no leading zeros, the longer of two is the larger.
-data WholeNumber { length: Size, digits: Text }
+// A station that is a prefix, perhaps empty, and then a whole number of any length. A number has no
+// leading zeros, so stations with one prefix sort by their numbers.
+data Numbered { prefix: Text, length: Size, digits: Text }
 
-WholeNumber is Ordered
-
-// A station that is a prefix, perhaps empty, and then a whole number.
-data Numbered { prefix: Text, number: WholeNumber }
+Numbered is Ordered
 
 fn numbered(key: Str) -> Numbered? {
   (prefix, digits) = unicode.split_suffix_where(key, char => char.is_digit())
   if digits.is_empty() or ends_with_decimal_point(prefix) { return none }
-  Numbered { prefix, number: WholeNumber { length: digits.size, digits } }
+  Numbered { prefix, length: digits.size, digits }
 }
-
-pub data StationSpan { prefix: Text, first: WholeNumber, last: WholeNumber }
-
-// A station that is listed alone is kept as its `position_key`.
-pub type Stations = all | listed(alone: Set<Text>, spans: List<StationSpan>)
 
 pub data DepthSpan { top: Quantity, bottom: Quantity? }
 
 pub data Range {
-  stations: Stations,
+  stations: List<Bool>,  // whether it covers each of the index's stations
   depths: List<DepthSpan>,
   container: Text?,  // its `name_key`
   left_out: Set<Id<Sample>>,
@@ -45,35 +38,37 @@ fn backwards(column: Str, item: Str) -> BadRow {
   BadRow { why: "{column} has \"{item}\", which runs backwards" }
 }
 
-fn read_station_span(item: Str) -> StationSpan {
+fn read_station_span(item: Str) -> (Numbered, Numbered) {
   ends = item.split_text("..").map(end => numbered(position_key(end)))
   if ends is [some(first), some(last)] and first.prefix == last.prefix {
-    if first.number > last.number { fail backwards("stations", item) }
-    return StationSpan { prefix: first.prefix, first: first.number, last: last.number }
+    if first > last { fail backwards("stations", item) }
+    return (first, last)
   }
 
   fail malformed("stations", item, "a span such as 3..12 or A3..A12")
 }
 
-pub fn read_stations(cell: Str, index: Index) -> Stations {
+// Returns whether the cell covers each of the index's stations.
+pub fn read_stations(cell: Str, index: Index) -> List<Bool> {
   items = items_in(cell)
-  if items is [only] and only.equals_no_case_ascii("all") { return :all }
+  is_all = items is [only] and only.equals_no_case_ascii("all")
+  var is_covered = List.filled(index.stations.size, is_all)
+  if is_all { return is_covered }
 
-  var alone = Set<Text>(), spans = List<StationSpan>()
   for item in items {
     if item.contains("..") {
-      spans.push(read_station_span(item))
+      (first, last) = read_station_span(item)
+      start = index.in_order.partition_point(((station, _)) => station < first)
+      end = index.in_order.partition_point(((station, _)) => station <= last)
+      for (_, at) in index.in_order[start..end] { is_covered[at] = true }
     } else {
-      key = position_key(item)
-      if not index.stations.has(key) {
-        fail BadRow { why: "station \"{item}\" isn't in bottles.csv" }
-      }
-
-      alone.add(key)
+      at = index.stations.position(position_key(item))
+        else fail BadRow { why: "station \"{item}\" isn't in bottles.csv" }
+      is_covered[at] = true
     }
   }
 
-  :listed(alone, spans)
+  is_covered
 }
 
 fn parse_depth(typed: Str) -> Quantity? {
@@ -104,43 +99,40 @@ pub fn read_depths(cell: Str) -> List<DepthSpan> {
   })
 }
 
-fn Stations.covers(self, key: Text, parts: Numbered?) -> Bool {
-  :listed(alone, spans) = self else return true
-  alone.has(key)
-    or (parts is some(station)
-      and spans.any(
-        span => span.prefix == station.prefix and span.first <= station.number <= span.last
-      ))
-}
-
 // What a range looks at in one sample. Its station is a position in the index's `stations`.
 data Entry { sample: Id<Sample>, station: Int, depth: Quantity, container: Text }
 
 // The bottle log, with each name's key worked out once and not for every range.
-pub type Index { stations: Map<Text, Numbered?>, entries: List<Entry> }
+pub type Index {
+  stations: Set<Text>,
+  in_order: List<(Numbered, Int)>,  // the stations that a span can cover, with their positions
+  entries: List<Entry>,
+}
 
 pub fn Index.of(cruise: Cruise) -> Index {
-  var stations = Map<Text, Numbered?>(), entries = List<Entry>()
-  for id in cruise.samples.by_id.ids() {
-    sample = cruise.samples.at(id)
-    key = cruise.station_of(id)
-    entries.push(Entry {
-      sample: id,
-      station: stations.position_or_insert(key, numbered(key)),
-      depth: cruise.bottles.at(sample.bottle).depth,
-      container: unicode.name_key(sample.container),
-    })
+  samples = cruise.samples.by_id.ids()
+  stations = Set.of(samples.map(id => cruise.station_of(id)))
+  var in_order = List<(Numbered, Int)>()
+  for at in 0..stations.size {
+    if numbered(stations.key_at(at)) is some(station) { in_order.push((station, at)) }
   }
 
-  Index { stations, entries }
+  in_order.sort()
+  entries = samples.map(id => Entry {
+    sample: id,
+    station: stations.position(cruise.station_of(id)) else panic("every station was added"),
+    depth: cruise.bottles.at(cruise.samples.at(id).bottle).depth,
+    container: unicode.name_key(cruise.samples.at(id).container),
+  })
+
+  Index { stations, in_order, entries }
 }
 
 // Returns the samples that pass all four parts of the range, in the order of the log.
 pub fn Index.matching(self, range: Range) -> List<Id<Sample>> {
-  is_covered = @stations.map((key, parts) => range.stations.covers(key, parts))
   var matched = List<Id<Sample>>()
   for entry in @entries {
-    if is_covered[entry.station]
+    if range.stations[entry.station]
         and range.depths.any(span => span.top <= entry.depth <= (span.bottom else entry.depth))
         and (range.container is none or range.container == entry.container)
         and not range.left_out.has(entry.sample) {
