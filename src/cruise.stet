@@ -145,11 +145,42 @@ pub fn Cruise.add_request(edit self, request: Request) -> Bool {
   @requests.add(key, request) is not none
 }
 
+// Whether there's a request with this one's investigator and analysis for the sample.
+pub spec fn Cruise.has_asked(self, like: Request, sample: Id<Sample>) -> Bool {
+  @requests.find(
+    (sample, unicode.name_key(like.analysis.name), unicode.name_key(like.investigator))
+  ) is not none
+}
+
 // Adds a request like this one for each of the samples, except those for which its investigator has
 // already asked for its analysis. Returns how many it added.
 pub fn Cruise.add_requests(edit self, like: Request, samples: [Id<Sample>]) -> Int {
+  require samples.all(sample => @samples.has(sample))
+  claim if samples.all_distinct(sample => sample) {
+    @requests.by_id.values
+      == old @requests.by_id.values
+        + samples
+          .filter(sample => not (old self).has_asked(like, sample))
+          .map(sample => Request { ..like, sample })
+  }
+
+  claim if result == 0 { @requests.by_id.values == old @requests.by_id.values }
+  claim result == @requests.by_id.values.size - old @requests.by_id.values.size
+
   var key = request_key(like.sample, like.analysis.name, like.investigator), count = 0
-  for sample in samples {
+  for at, sample in samples {
+    invariant if samples.all_distinct(each => each) {
+      @requests.by_id.values
+        == old @requests.by_id.values
+          + samples[..at]
+            .filter(done => not (old self).has_asked(like, done))
+            .map(done => Request { ..like, sample: done })
+    }
+
+    invariant if samples.all_distinct(each => each) {
+      every later in samples[at..] { @has_asked(like, later) == (old self).has_asked(like, later) }
+    }
+
     key.0 = sample
     if @requests.find(key) is none and @add_request(Request { ..like, sample }) { count += 1 }
   }

@@ -17,6 +17,7 @@ const range_columns: [Str] = ["stations", "depths_m", "container", "except"]
 // Stops after the first file that has mistakes, since the later files refer to the earlier ones.
 pub fn read_cruise(files: Files) -> Cruise {
   claim if succeeds { sheet.each_row never failed }
+  claim before add_range(so_far, _, index, _) { index.is_of(so_far) }
 
   var cruise = Cruise.new(), analyses = Analyses {}
   sheet.each_row(
@@ -33,17 +34,15 @@ pub fn read_cruise(files: Files) -> Cruise {
   sheet.each_row("bottles.csv", files.bottles, log_columns, row => add_sample(edit cruise, row))
 
   index = Index.of(cruise)
-  sheet.each_row(
-    "requests.csv",
-    files.requests,
-    request_columns,
-    row => if is_range(row) {
+  sheet.each_row("requests.csv", files.requests, request_columns, row => {
+    invariant index.is_of(cruise)
+
+    if is_range(row) {
       add_range(edit cruise, analyses, index, row)
     } else {
       add_request(edit cruise, analyses, row)
-    },
-    group: range_columns,
-  )
+    }
+  }, group: range_columns)
 
   cruise
 }
@@ -215,8 +214,31 @@ fn check_one_from_each_bottle(cruise: Cruise, samples: [Id<Sample>]) {
 }
 
 fn add_range(edit cruise: Cruise, analyses: Analyses, index: Index, row: Row) {
+  claim identical(cruise.samples, old cruise.samples)
+    and identical(cruise.bottles, old cruise.bottles)
+
+  // A row that is refused asks for nothing.
+  claim if fails {
+    cruise.requests.by_id.values == old cruise.requests.by_id.values
+  }
+
+  // Any other adds one request for each sample that it matches and doesn't skip, in the log's
+  // order.
+  claim if succeeds and index.is_of(old cruise) {
+    last range_in returned range
+      and last request_in returned like
+      and like.line == row.line
+      and cruise.requests.by_id.values.size > old cruise.requests.by_id.values.size
+      and cruise.requests.by_id.values
+        == old cruise.requests.by_id.values
+          + (old cruise).samples.by_id.ids()
+            .filter(sample => index.matches(range, old cruise, sample))
+            .filter(sample => not (old cruise).has_asked(like, sample))
+            .map(sample => Request { ..like, sample })
+  }
+
   range = range_in(row, cruise, index)
-  matched = index.matching(range)
+  matched = index.matching(range, proof_only(cruise))
   first = matched.first() else fail BadRow { why: "no sample in bottles.csv matches this row" }
   if range.container is none { check_one_from_each_bottle(cruise, matched) }
 

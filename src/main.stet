@@ -115,6 +115,14 @@ fn show_plan(folder: Path) -> Outcome {
 }
 
 fn show_summary(folder: Path) -> Outcome {
+  claim io.save never called
+  claim if succeeds {
+    last make_plan returned plan
+      and (result is :done) == report.left_out(plan).is_empty()
+      and last summary.as_table(counted) returned _
+      and identical(counted, plan)
+  }
+
   plan = make_plan(folder, load_record(folder))
   io.write_stdout(summary.as_table(plan))
 

@@ -109,7 +109,21 @@ pub type Index {
   entries: List<Entry>,
 }
 
+// Whether the index has each of the cruise's samples in its place, with that sample's details.
+pub spec fn Index.is_of(self, cruise: Cruise) -> Bool {
+  @entries.size == cruise.samples.by_id.ids().size and every at, entry in @entries {
+    entry.sample == cruise.samples.by_id.ids()[at]
+      and cruise.samples.get(entry.sample) is some(sample)
+      and cruise.bottles.get(sample.bottle)?.depth == entry.depth
+      and unicode.name_key(sample.container) returns _
+      and unicode.name_key(sample.container) == entry.container
+      and @stations.position(cruise.bottles.name_of(sample.bottle).0) == entry.station
+  }
+}
+
 pub fn Index.of(cruise: Cruise) -> Index {
+  claim result.is_of(cruise)
+
   samples = cruise.samples.by_id.ids()
   stations = Set.of(samples.map(id => cruise.station_of(id)))
   var in_order = List<(Numbered, Int)>()
@@ -128,10 +142,33 @@ pub fn Index.of(cruise: Cruise) -> Index {
   Index { stations, in_order, entries }
 }
 
+// Whether the sample's own row of the log passes all four parts of the range.
+pub spec fn Index.matches(self, range: Range, cruise: Cruise, id: Id<Sample>) -> Bool {
+  sample = cruise.samples.get(id) else return false
+  bottle = cruise.bottles.get(sample.bottle) else return false
+  station = @stations.position(cruise.bottles.name_of(sample.bottle).0) else return false
+  is_at_depth = any span in range.depths {
+    span.top <= bottle.depth and if span.bottom is some(bottom) { bottle.depth <= bottom }
+  }
+
+  range.stations.get(station) == true
+    and is_at_depth
+    and (range.container is none or range.container == unicode.name_key(sample.container))
+    and not range.left_out.has(id)
+}
+
 // Returns the samples that pass all four parts of the range, in the order of the log.
-pub fn Index.matching(self, range: Range) -> List<Id<Sample>> {
+pub fn Index.matching(self, range: Range, cruise: ProofOnly<Cruise>) -> List<Id<Sample>> {
+  claim if @is_of(cruise) {
+    result == cruise.samples.by_id.ids().filter(id => @matches(range, cruise, id))
+  }
+
   var matched = List<Id<Sample>>()
-  for entry in @entries {
+  for at, entry in @entries {
+    invariant if @is_of(cruise) {
+      matched == cruise.samples.by_id.ids()[..at].filter(id => @matches(range, cruise, id))
+    }
+
     if range.stations[entry.station]
         and range.depths.any(span => span.top <= entry.depth <= (span.bottom else entry.depth))
         and (range.container is none or range.container == entry.container)

@@ -18,7 +18,8 @@ fn places_matched(places: [Str], stations: Str, depths: Str) -> List<Text> {
     left_out: Set(),
   }
 
-  index.matching(range).map(id => "{places[cruise.samples.by_id.position_of(id)]}")
+  index.matching(range, proof_only(cruise))
+    .map(id => "{places[cruise.samples.by_id.position_of(id)]}")
 }
 
 const logged_stations: [Str] = [

@@ -12,7 +12,23 @@ fn topic(request: Request) -> (Text, Text) {
   (unicode.name_key(request.investigator), request.analysis.name)
 }
 
-fn tally(plan: Plan, requests: [Id<Request>]) -> Tally {
+// Whether the tally has the right numbers for these requests.
+spec fn counts(tally: Tally, plan: Plan, requests: [Id<Request>]) -> Bool {
+  tally.asked == requests.size
+    and tally.met == requests.count(id => plan.assignments.has(id))
+    and every station: Text {
+      (tally.short_at.get(station) else 0) == requests.count(
+        id => not plan.assignments.has(id)
+          and plan.cruise.requests.get(id) is some(request)
+          and plan.cruise.station_of(request.sample) == station
+      )
+    }
+}
+
+fn tally_of(plan: Plan, requests: [Id<Request>]) -> Tally {
+  proved require every id in requests { plan.cruise.requests.has(id) }
+  claim result.first == plan.cruise.requests.at(requests[0]) and counts(result, plan, requests)
+
   cruise = plan.cruise
   var met = 0, short_at = Map<Text, Int>()
   for id in requests {
@@ -27,9 +43,28 @@ fn tally(plan: Plan, requests: [Id<Request>]) -> Tally {
 }
 
 // The tallies are in the order of their first requests.
-fn tallies(plan: Plan) -> List<Tally> {
+fn tallies(plan: Plan) -> Map<(Text, Text), Tally> {
+  // Each request is counted, with all the others that have its investigator and analysis.
+  claim every id in plan.cruise.requests.by_id.ids() {
+    result.has(topic(plan.cruise.requests.at(id)))
+  }
+
+  claim every key, tally in result {
+    topic(tally.first) == key
+      and counts(
+        tally,
+        plan,
+        plan.cruise.requests.by_id.ids().filter(id => topic(plan.cruise.requests.at(id)) == key),
+      )
+  }
+
   requests = plan.cruise.requests
-  requests.by_id.ids().group_by(id => topic(requests.at(id))).map((_, ids) => tally(plan, ids))
+  var found = Map<(Text, Text), Tally>()
+  for key, ids in requests.by_id.ids().group_by(id => topic(requests.at(id))) {
+    found[key] = tally_of(plan, ids)
+  }
+
+  found
 }
 
 // Returns each station's spelling by its key, in the order of their first rows in the log.
@@ -46,14 +81,14 @@ fn spellings(cruise: Cruise) -> Map<Text, Text> {
 pub fn as_table(plan: Plan) -> Text {
   stations = spellings(plan.cruise)
   var rows: List<List<Text>> = [["investigator", "analysis", "asked", "met", "short at"]]
-  for line in tallies(plan) {
-    short = line.short_at.keys().sorted_by(key => stations.position(key) else panic("it's logged"))
+  for _, tally in tallies(plan) {
+    short = tally.short_at.keys().sorted_by(key => stations.position(key) else panic("it's logged"))
     rows.push([
-      line.first.investigator,
-      line.first.analysis.name,
-      "{line.asked}",
-      "{line.met}",
-      short.map(key => "{stations[key]} ({line.short_at[key]})").join("; "),
+      tally.first.investigator,
+      tally.first.analysis.name,
+      "{tally.asked}",
+      "{tally.met}",
+      short.map(key => "{stations[key]} ({tally.short_at[key]})").join("; "),
     ])
   }
 
