@@ -16,8 +16,8 @@ None.
 8. No plan is made, and nothing is mailed, from files that have a mistake.
 9. Trading never overfills a lab, splits a sample's destructive analyses, or moves a mailed
    assignment.
-10. A range row asks for every sample that it matches and doesn't skip, once, and for no other. A bad
-    row asks for nothing.
+10. A range row asks for every sample that it matches and doesn't skip, once, and for no other. A
+    bad row asks for nothing.
 11. A range row's plan and manifests are those that writing out its samples, one to a row, would
     give.
 12. The summary's counts are the plan's.
@@ -40,7 +40,8 @@ None.
 - An investigator may ask for an analysis of a sample only once. If two ask for the same one, both
   are done, and both take water.
 - A `depths_m` that has only empty items, such as `;`, is blank, and so means every depth.
-- `all` means every station only when it's the list's one item. Beside others, it's a station's name.
+- `all` means every station only when it's the list's one item. Beside others, it's a station's
+  name.
 - A span of stations has no limit on its numbers. Digits after a digit and a point are a fraction,
   so `7.1..7.5` is malformed. So are `A3..`, a span of depths with no start, and `0...5`, which
   could end at 5 or at .5.

@@ -8,6 +8,7 @@ Build it with `stet build`, which writes tmp/main. Then:
     tmp/main label 101 102    # adds check digits: 1010 and 1029
     tmp/main check 1039       # rejects it, and lists the one-digit corrections
     tmp/main plan example     # shows who would get what, and why any request is unmet
+    tmp/main summary example  # shows who is short, and at which stations
     tmp/main send example --cruise AT42 --from chief@ship.example --dry-run
 
 To really send, leave out `--dry-run`, and set `SMTP` to the mail relay's `HOST:PORT`. If it needs a
@@ -28,7 +29,7 @@ seems to be a mistyped `lab` column (see below).
 | analyses.csv | analysis | analysis, destructive (yes or no) |
 | labs.csv | lab | lab, email, capacity (in samples), analyses (separated by `;`) |
 | bottles.csv | sample | sample, station, cast (optional), bottle, depth_m, bottle_ml, container |
-| requests.csv | analysis of a sample | investigator, sample, analysis, volume_ml, lab (optional) |
+| requests.csv | analysis of a sample, or of a range (see below) | investigator, sample, analysis, volume_ml, lab (optional) |
 
 A row needs as many cells as the header, even if its last ones are empty, and a cell that contains a
 comma needs quotes around it. A row whose cells are all blank is skipped, however many it has.
@@ -65,6 +66,51 @@ The search goes no further. It follows one chain of labs, and doesn't divide ano
 requests between labs, or take a sample out of two labs at once. So when samples have several
 requests each, it can still miss an arrangement that would meet more of them. Naming labs steers it.
 
+## Asking for a range
+
+If requests.csv has a `stations` column, it needs `depths_m`, `container` and `except` too. A row
+then either names a `sample` and leaves those four blank, or leaves `sample` blank and fills
+`stations`:
+
+    investigator,sample,stations,depths_m,container,except,analysis,volume_ml,lab
+    Okafor,1032,,,,,nutrients,100,Kiel
+    Okafor,,all,,60 mL HDPE,,nutrients,50,
+    Lindqvist,,3..12,0..200; 1000..,1 L glass,1029,DIC,500,
+
+Lists are separated by `;`. Spaces around items and around `..` don't count, nor do empty items.
+- `stations` is `all`, or a list of stations and spans, with all their casts. Stations are compared
+  as in bottles.csv, and one listed alone must be logged. A span's ends are the same prefix, perhaps
+  none, and a whole number, and needn't be logged. `A3..A12` covers `a 07`, but not `7`, `A7.5` or
+  `A7b`.
+- `depths_m` is a list such as `5; 10..200; 1000..`, with the ends included. Blank means every
+  depth.
+- `container` is one container's name, in any case. Blank means any.
+- `except` lists logged samples to leave out, such as a leaked or released one.
+
+The row stands for one request for each sample that passes all four, in the order of bottles.csv. It
+skips a sample if an earlier row has the same investigator and analysis for it, so put exceptions
+and priorities first. Naming the sample in a later row is a repeat, and a mistake. An unmet request
+is reported with its range's line number.
+
+A range row is bad, and asks for nothing, if a span is malformed or runs backwards, if it's left
+with no sample to ask for, or if `container` is blank and it matches two samples from one bottle,
+skipped or not.
+
+After a mailing, newly logged samples that match are new requests. An edit that takes a mailed
+sample out of its range is refused, as removing its row would be.
+
+## The summary
+
+`summary` makes the same plan as `plan`, with the same mistakes and exit codes, and saves nothing.
+It prints only a line for each investigator and analysis, in the order of their first requests:
+
+    investigator  analysis   asked  met  short at
+    Okafor        nutrients    888  888
+    Lindqvist     DIC          888  850  36 (14); 37 (24)
+
+`short at` has each station with unmet requests, and how many. Stations are in the order, and the
+spelling, of their first rows in bottles.csv.
+
 ## The attachment
 
 A cell that a spreadsheet would run as a formula or alter as a number, such as `007` or `1E5`,
@@ -100,6 +146,11 @@ Proved, for every input. After each rule is where its proof stops.
 - **Mistakes.** If a row is refused, or a file can't be read to its end, no plan is made and nothing
   is mailed. Which rows are refused, the messages, and what is read from the others are only tested.
   That includes telling which samples share a bottle.
+- **Range rows.** One that is accepted adds one request for each sample that it matches and doesn't
+  skip, in the order of the log and under the row's line number, and adds no other. One that is
+  refused adds none. Reading its cells, which includes finding the stations that a span covers, is
+  only tested. So are which rows are refused, and that the plan and manifests are those of its
+  samples written out.
 - **Every plan.** A sample's destructive analyses are at one lab, the volumes assigned from a bottle
   add up to no more than it held, and no lab has more samples than its capacity. Each assignment
   joins a real request to a real lab that accepts its analysis. That the search meets the requests
@@ -107,6 +158,9 @@ Proved, for every input. After each rule is where its proof stops.
 - **Unmet requests.** Each request that has no lab is reported once, with its line, analysis, sample
   and investigator. That comes before any mail, and then there is none without `--partial`. That the
   reason given is true, and the tables that `plan` prints, are only tested.
+- **The summary.** For each investigator and analysis, the numbers asked, met, and unmet at each
+  station are those of the plan. It saves nothing, and reports success just if every request is met.
+  Telling stations apart, and turning the numbers into the table, are only tested.
 - **Mails.** A manifest's entries are exactly the requests assigned to its lab, each with its own
   sample and bottle. Every mail is made from one lab's manifest, and is addressed to that lab alone.
   A `send` that begins mailing and runs to its end reports a failed mailing unless the relay took
@@ -128,11 +182,15 @@ rules as it enters the plan, and a bad one would stop the program before anythin
 proofs don't rule out such a stop.
 
 Besides the examples, tests draw histories of edits, sends, failed mails, releases and power cuts on
-a small cruise, and compare the plans, refusals, mails and exit codes with a model of the rules.
-Others draw spellings of bottles, labs' names in ignored columns, names that are nearly dates, and
-crowded cruises, in which every trade is tried for each unmet request.
+a small cruise, and compare the plans, summaries, refusals, mails and exit codes with a model of the
+rules. Others draw spellings of bottles, labs' names in ignored columns, names that are nearly
+dates, range rows, which are compared with their samples written out, and crowded cruises, in which
+every trade is tried for each unmet request.
 
 A script mails a cruise of 60,000 samples and 120,000 requests to 40 labs, which takes a few seconds
 each time, and checks what arrives. A second trades as many samples among 40 full labs. A third logs
 in to a relay, and checks that the password is sent only through TLS, to a relay whose certificate
-is trusted, and that only a login that is refused for good is reported as one.
+is trusted, and that only a login that is refused for good is reported as one. A fourth plans and
+summarizes a thousand range rows on 120,000 samples, which takes about a second, or several if the
+rows overlap heavily. Planning takes as long as it would for the samples written out, so a million
+requests among 40 full labs take over half a minute.
