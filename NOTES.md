@@ -1,7 +1,10 @@
 # Notes
 
 ## Open questions
-None.
+- The ticket for `rest` doesn't say what happens once one has been mailed. Its lab may have taken the
+  water already, so by rule 3 it keeps the number that was mailed, and a numbered request that is
+  added later finds none left. Nor does it grow if water is freed. `release` has it worked out
+  afresh. Should a lab instead be sent a revision when its `rest` could grow?
 
 ## Rules that must always hold
 1. An identifier is accepted exactly when its check digit matches. Changing one digit, or swapping
@@ -21,6 +24,10 @@ None.
 11. A range row's plan and manifests are those that writing out its samples, one to a row, would
     give.
 12. The summary's counts are the plan's.
+13. A lab is always told a number of mL, and it's the one that `plan` shows.
+14. Until it's mailed, a `rest` is all that its bottle has left, and takes no water or room that a
+    numbered request could have had. From then on, it keeps its number.
+15. Files that have no `rest` get the plans and mails that they did before there was one.
 
 ## Other rules
 - A sample is one labeled container, and several may be drawn from one bottle. A container's own
@@ -54,6 +61,14 @@ None.
   analysis as analyses.csv does.
 - A trade is tried in the request's own turn, so it gets water and room before a later request that
   needs no trade.
+- Of several `rest` requests for one bottle, the first that has a lab gets it all.
+- Samples are moved and traded to make room for a `rest`, as for any request. If that opens a place
+  for a numbered request that was unmet, it gets the place and its water first.
+- An unmet request's reason leaves out the `rest` requests that are planned after it, even mailed
+  ones, unless they're all that stands in its way. So a numbered request that is too large is told
+  what the other numbered ones leave.
+- A mailed `rest` may be rewritten as its number. A mailed number may be rewritten as `rest` only if
+  it's just what the bottle's numbered requests leave.
 - A request gets its whole volume or nothing. Volumes and depths have up to six decimal places.
 - Rows for one bottle have to agree on its depth and volume. If there's a cast column, it can't be
   blank.
