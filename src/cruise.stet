@@ -16,12 +16,15 @@ pub data Analysis { name: Text, is_destructive: Bool }
 
 pub data Lab { name: Text, email: smtp.Address, capacity: Size, accepts: List<Text> }
 
+// `rest` is what the sample's bottle has left after the requests that give a number.
+pub type Volume = exactly(Milliliters) | rest
+
 pub data Request {
   line: Int,
   investigator: Text,
   sample: Id<Sample>,
   analysis: Analysis,
-  volume: Milliliters,
+  volume: Volume,
   only_lab: Id<Lab>?,
 }
 

@@ -2,7 +2,7 @@
 import idmap { Id }
 import smtp
 import unicode
-import ./cruise { Analysis, Bottle, Cruise, Lab, Milliliters, Request, Sample }
+import ./cruise { Analysis, Bottle, Cruise, Lab, Milliliters, Request, Sample, Volume }
 import ./ranges { Index, Range }
 import ./sample_id { SampleId }
 import ./sheet { BadRow, Row }
@@ -165,13 +165,18 @@ fn is_range(row: Row) -> Bool {
   false
 }
 
+fn requested_volume(row: Row) -> Volume {
+  if row.text("volume_ml").equals_no_case_ascii("rest") { return :rest }
+  :exactly(volume_in(row, "volume_ml"))
+}
+
 fn request_in(row: Row, sample: Id<Sample>, cruise: Cruise, analyses: Analyses) -> Request {
   Request {
     line: row.line,
     sample,
     investigator: row.text("investigator"),
     analysis: analyses.named(row.text("analysis")),
-    volume: volume_in(row, "volume_ml"),
+    volume: requested_volume(row),
     only_lab: requested_lab(cruise, row),
   }
 }

@@ -12,7 +12,7 @@ test "samples from one bottle share it, and names match in any case" {
 
   request = cruise.requests.by_id.values[0]
   expect request.analysis == Analysis { name: "DIC", is_destructive: true }
-  expect request.volume == 12.5 and request.line == 2
+  expect request.volume == :exactly(12.5) and request.line == 2
   expect request.only_lab is some(lab) and cruise.labs.at(lab).name == "Kiel"
 }
 
@@ -247,6 +247,19 @@ test "a lab's name is never ignored unless there's a lab column" (
   expect mistakes_in(Files { ..files_with(""), requests }) == expected
 }
 
+test "rest is the only word that can be a volume, and only in a request" {
+  cruise = read_cruise(files_with("Ann,1029,DIC,{each("rest", "REST", " Rest ")},\n"))
+  expect cruise.requests.by_id.values[0].volume is :rest
+
+  word = each("all", "rests", "the rest", "rest 5")
+  expect mistakes_in(files_with("Ann,1029,DIC,{word},\n"))
+    == ["requests.csv:2: volume_ml should be a number such as 12.5, not \"{word}\""]
+
+  usual = files_with("Ann,1041,DIC,rest,\n")
+  expect mistakes_in(Files { ..usual, bottles: usual.bottles.replace("200,1000", "200,rest") })
+    == [`bottles.csv:5: bottle_ml should be a number such as 12.5, not "rest"`]
+}
+
 fn with_ranges(rows: Str) -> Files {
   Files { ..files_with(""), requests: "{range_header}\n{rows}" }
 }
@@ -269,6 +282,13 @@ test "a range skips what an earlier row has for the same investigator and analys
     Bo,,7,10..,60 mL HDPE,,DIC,5,
     """
   expect asked_by(rows) == "2:1032 3:1041 4:1029 5:1010 6:1010 6:1032 7:1010 7:1032"
+}
+
+test "a rest is skipped, and is a repeat, as any other request is" {
+  expect asked_by("Ann,1032,,,,,DIC,5,\nAnn,,all,,,1029,DIC,rest,") == "2:1032 3:1010 3:1041"
+  expect asked_by("Ann,1032,,,,,DIC,rest,\nAnn,,all,,,1029,DIC,5,") == "2:1032 3:1010 3:1041"
+  expect mistakes_in(files_with("Ann,1032,DIC,5,\nAnn,1032,DIC,rest,\n"))
+    == ["requests.csv:3: Ann has already asked for DIC on this sample"]
 }
 
 test "mistakes in range rows, which then ask for nothing" {

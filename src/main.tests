@@ -472,6 +472,180 @@ test "summary exits with 0 if nobody is short, and with 2 for a missing file" wi
   })
 }
 
+// Runs a scene with a carboy from each of three bottles, of 10, 5 and 12 L.
+fn with_carboys(requests: Str, scene: fn()) {
+  with_cruise(requests, () => {
+    write_file("c/analyses.csv", "analysis,destructive\nnutrients,yes\nDIC,yes\neDNA,yes\n")
+    set_carboy_labs(5, 2)
+    write_file("c/bottles.csv", carboy_log)
+    scene()
+  })
+}
+
+const carboy_log = """
+  sample,station,cast,bottle,depth_m,bottle_ml,container
+  1010,7,1,1,1500,10000,HDPE
+  1029,7,1,1,1500,10000,glass
+  1032,7,1,1,1500,10000,carboy
+  1041,7,1,2,10,5000,glass
+  1055,07,1,2,10,5000,carboy
+  1064,8,1,1,200,12000,carboy
+  """
+
+fn set_carboy_labs(bergen: Int, kiel: Int) {
+  set_labs("Bergen,b@bergen.test,{bergen},nutrients;eDNA\nKiel,k@kiel.test,{kiel},DIC\n")
+}
+
+const numbered_requests = "Okafor,1010,nutrients,50,\nLindqvist,1029,DIC,500,\n"
+const rest_request = "Reyes,1032,eDNA,rest,\n"
+
+const plan_with_rest = """
+  sample  analysis     mL  investigator  lab
+  1010    nutrients    50  Okafor        Bergen
+  1029    DIC         500  Lindqvist     Kiel
+  1032    eDNA       9450  Reyes         Bergen
+
+  lab     samples  capacity
+  Bergen        2         5
+  Kiel          1         2
+
+  """
+
+test "a rest is what the numbered requests leave, whether they're above or below it"
+    with scenarios {
+  with_carboys(numbered_requests + rest_request, () => {
+    expect run_command("plan c") == CommandResult { stdout: plan_with_rest }
+
+    set_requests(
+      "Reyes,1032,eDNA,REST,Bergen\nOkafor,1010,nutrients,50.5,\nLindqvist,1029,DIC,500.25,"
+    )
+    stdout = """
+      sample  analysis        mL  investigator  lab
+      1032    eDNA       9449.25  Reyes         Bergen
+      1010    nutrients     50.5  Okafor        Bergen
+      1029    DIC         500.25  Lindqvist     Kiel
+
+      lab     samples  capacity
+      Bergen        2         5
+      Kiel          1         2
+
+      """
+    expect run_command("plan c") == CommandResult { stdout }
+  })
+}
+
+test "in a range row, each sample gets the rest of its own bottle" with scenarios {
+  with_carboys("", () => {
+    set_ranges("""
+      Reyes,,all,,carboy,,eDNA,rest,
+      Okafor,1010,,,,,nutrients,50,
+      Lindqvist,,7,,glass,,DIC,500,
+      """)
+    stdout = """
+      sample  analysis      mL  investigator  lab
+      1032    eDNA        9450  Reyes         Bergen
+      1055    eDNA        4500  Reyes         Bergen
+      1064    eDNA       12000  Reyes         Bergen
+      1010    nutrients     50  Okafor        Bergen
+      1029    DIC          500  Lindqvist     Kiel
+      1041    DIC          500  Lindqvist     Kiel
+
+      lab     samples  capacity
+      Bergen        4         5
+      Kiel          2         2
+
+      """
+    expect run_command("plan c") == CommandResult { stdout }
+  })
+}
+
+test "a rest is unmet if nothing is left" with scenarios {
+  with_carboys("Reyes,1055,eDNA,rest,\nLindqvist,1041,DIC,5000,\n", () => {
+    stdout = """
+      sample  analysis    mL  investigator  lab
+      1041    DIC       5000  Lindqvist     Kiel
+
+      lab     samples  capacity
+      Bergen        0         5
+      Kiel          1         2
+
+      """
+    why = "its bottle has only 0 mL left"
+    stderr = "manifests: requests.csv:2: eDNA on 1055 for Reyes is unmet: {why}\n"
+    expect run_command("plan c") == CommandResult { exit_code: 3, stdout, stderr }
+  })
+}
+
+test "a rest gets only the room that the others leave, and the summary counts it" with scenarios {
+  with_carboys("", () => {
+    set_carboy_labs(2, 2)
+    set_ranges("Reyes,,all,,carboy,,eDNA,Rest,\nOkafor,1010,,,,,nutrients,50,\n")
+    stdout = """
+      investigator  analysis   asked  met  short at
+      Reyes         eDNA           3    1  7 (1); 8 (1)
+      Okafor        nutrients      1    1
+
+      """
+    expect run_command("summary c") == CommandResult { exit_code: 3, stdout }
+  })
+}
+
+test "a lab is told its rest as a number, in the mail and in the attachment" with scenarios {
+  with_carboys(rest_request + "Okafor,1010,nutrients,50,\n", () => {
+    stdout = """
+      would send revision 1 to Bergen <b@bergen.test>, with 2 samples
+      Subject: Cruise AT42: sample manifest for Bergen
+
+      This is the sample manifest for Bergen, from cruise AT42.
+
+      You are assigned 2 samples, for 2 analyses. Please do only what is listed,
+      and take no more than the volume given. The same table is attached.
+
+      sample  station  cast  bottle  depth_m  container  analysis   destructive  volume_ml  investigator
+      1010    7        1     1          1500  HDPE       nutrients  yes                 50  Okafor
+      1032    7        1     1          1500  carboy     eDNA       yes               9950  Reyes
+
+
+      """
+    expect run_command("{send_command} --dry-run") == CommandResult { stdout }
+
+    since = checkpoint()
+    expect run_command(send_command).exit_code == 0
+    expect since.outgoing_calls("MAIL")[0].body
+      .contains("1032,7,1,1,1500,carboy,eDNA,yes,9950,Reyes")
+  })
+}
+
+test "a mailed rest keeps its water from a numbered request, until it's released" with scenarios {
+  with_carboys(numbered_requests + rest_request, () => {
+    expect run_command(send_command).exit_code == 0
+    set_requests(numbered_requests + rest_request + "Tanaka,1029,DIC,100,\n")
+    why = "its bottle has only 0 mL left"
+    stderr = "manifests: requests.csv:5: DIC on 1029 for Tanaka is unmet: {why}\n"
+    expect run_command("plan c") == CommandResult { exit_code: 3, stdout: plan_with_rest, stderr }
+    expect run_command("{send_command} --partial").stdout == "no lab needs a new manifest\n"
+
+    expect run_command("release c Bergen 1032").exit_code == 0
+    since = checkpoint()
+    expect run_command(send_command).exit_code == 0
+    expect since.outgoing_calls("MAIL b@bergen.test")[0].body.contains("eDNA,yes,9350,Reyes")
+  })
+}
+
+test "a mailed rest neither grows nor shrinks with its bottle" with scenarios {
+  with_carboys(numbered_requests + rest_request, () => {
+    expect run_command(send_command).exit_code == 0
+    write_file("c/bottles.csv", carboy_log.replace("10000", "11000"))
+    expect run_command("plan c") == CommandResult { stdout: plan_with_rest }
+
+    write_file("c/bottles.csv", carboy_log.replace("10000", "9999"))
+    expect run_command("plan c") == refusal([
+      "mailed.json: eDNA on 1032 for Reyes is promised to Bergen, but its bottle no longer holds enough",
+      "undo those edits, or use `release` once the lab has agreed to leave a sample alone",
+    ])
+  })
+}
+
 test "send mails each lab its own samples, once" with scenarios {
   with_cruise(usual_requests, () => {
     since = checkpoint()

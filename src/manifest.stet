@@ -7,9 +7,15 @@ import smtp
 import unicode
 import ./cruise { Bottle, Lab, Request, Sample }
 import ./plan { Plan }
-import ./sheet { quantity_text }
+import ./sheet { Quantity, quantity_text }
 
-pub data Entry { id: Id<Request>, request: Request, sample: Sample, bottle: Bottle }
+pub data Entry {
+  id: Id<Request>,
+  request: Request,
+  volume: Quantity,
+  sample: Sample,
+  bottle: Bottle,
+}
 
 // The entries are in the order of the bottle log.
 pub type Manifest { pub readonly lab: Lab, pub readonly entries: List<Entry> }
@@ -22,6 +28,7 @@ pub fn Manifest.of(plan: Plan, lab: Id<Lab>) -> Manifest {
   claim every entry in result.entries {
     plan.assignments.get(entry.id) == lab
       and plan.cruise.requests.get(entry.id) == entry.request
+      and plan.volume(entry.id) == entry.volume
       and plan.cruise.samples.get(entry.request.sample) == entry.sample
       and plan.cruise.bottles.get(entry.sample.bottle) == entry.bottle
   }
@@ -39,7 +46,8 @@ pub fn Manifest.of(plan: Plan, lab: Id<Lab>) -> Manifest {
     if assigned != lab { continue }
     request = cruise.requests.at(id)
     sample = cruise.samples.at(request.sample)
-    entries.push(Entry { id, request, sample, bottle: cruise.bottles.at(sample.bottle) })
+    bottle = cruise.bottles.at(sample.bottle)
+    entries.push(Entry { id, request, volume: plan.volume(id), sample, bottle })
   }
 
   // Saying this before the sort keeps the proof short.
@@ -98,7 +106,7 @@ fn Entry.cell(self, column: Column) -> Text {
     :container => @sample.container
     :analysis => @request.analysis.name
     :destructive => if @request.analysis.is_destructive { "yes" } else { "no" }
-    :volume_ml => quantity_text(@request.volume)
+    :volume_ml => quantity_text(@volume)
     :investigator => @request.investigator
   }
 }

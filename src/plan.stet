@@ -7,6 +7,7 @@ import ./sheet { Quantity }
 pub type Plan {
   pub readonly cruise: Cruise,
   pub readonly assignments: Map<Id<Request>, Id<Lab>> = Map(),
+  pub readonly rests: Map<Id<Request>, Quantity> = Map(),  // what each assigned `rest` comes to
 
   // These follow from the assignments, and are kept so that `assign` needn't search.
   drawn: Map<Id<Bottle>, Quantity> = Map(),
@@ -21,6 +22,12 @@ pub type Plan {
       and (asked.only_lab is none or asked.only_lab == lab)
   }
 
+  // A `rest` has a volume just if it's assigned, and that is more than nothing.
+  claim every id: Id<Request> {
+    @rests.has(id) == (@assignments.has(id) and @cruise.requests.get(id)?.volume is some(:rest))
+  }
+  claim every _, volume in @rests { volume > 0 }
+
   // All of a sample's destructive analyses are at one lab.
   claim every request, lab in @assignments {
     if @cruise.requests.get(request) is some(asked) and asked.analysis.is_destructive {
@@ -30,7 +37,7 @@ pub type Plan {
 
   // What is taken from a bottle is no more than it held.
   claim every bottle: Id<Bottle> {
-    taken_from(bottle, @cruise, @assignments.keys()) == (@drawn.get(bottle) else 0).units
+    taken_from(bottle, @cruise, @rests, @assignments.keys()) == (@drawn.get(bottle) else 0).units
   }
   claim every bottle, taken in @drawn {
     @cruise.bottles.get(bottle) is some(logged) and 0 <= taken <= logged.volume
@@ -47,14 +54,25 @@ pub type Plan {
   }
 
 // The total volume that these requests take from the bottle, in the units of a Quantity.
-spec fn taken_from(bottle: Id<Bottle>, cruise: Cruise, requests: [Id<Request>]) -> Int {
-  requests.sum(request => taken_by(request, bottle, cruise))
+spec fn taken_from(
+  bottle: Id<Bottle>,
+  cruise: Cruise,
+  rests: Map<Id<Request>, Quantity>,
+  requests: [Id<Request>],
+) -> Int {
+  requests.sum(request => taken_by(request, bottle, cruise, rests))
 }
 
-spec fn taken_by(request: Id<Request>, bottle: Id<Bottle>, cruise: Cruise) -> Int {
+spec fn taken_by(
+  request: Id<Request>,
+  bottle: Id<Bottle>,
+  cruise: Cruise,
+  rests: Map<Id<Request>, Quantity>,
+) -> Int {
   asked = cruise.requests.get(request) else return 0
   sample = cruise.samples.get(asked.sample) else return 0
-  if sample.bottle == bottle { asked.volume.units } else { 0 }
+  if sample.bottle != bottle { return 0 }
+  if asked.volume is :exactly(volume) { volume.units } else { (rests.get(request) else 0).units }
 }
 
 pub type Refusal =
@@ -72,8 +90,26 @@ pub fn Plan.water_left(self, bottle: Id<Bottle>) -> Quantity {
 
 pub fn Plan.sample_count(self, lab: Id<Lab>) -> Size { @shipments.get(lab)?.size else 0 }
 
+// Returns what an assigned request takes from its bottle.
+pub fn Plan.volume(self, request: Id<Request>) -> Quantity {
+  if @cruise.requests.at(request).volume is :exactly(volume) { volume } else { @rests[request] }
+}
+
+// Returns what a request would take if it were assigned now.
+fn Plan.volume_wanted(self, asked: Request, settled: Quantity?) -> Quantity {
+  match asked.volume {
+    :exactly(volume) => volume
+    :rest => settled else @water_left(@cruise.samples.at(asked.sample).bottle)
+  }
+}
+
 // Returns why the lab can't be given this request, or none if it can.
-pub fn Plan.refusal(self, request: Id<Request>, lab: Id<Lab>) -> Refusal? {
+pub fn Plan.refusal(
+  self,
+  request: Id<Request>,
+  lab: Id<Lab>,
+  settled: Quantity? = none,
+) -> Refusal? {
   asked = @cruise.requests.at(request)
   chosen = @cruise.labs.at(lab)
   if @assignments.has(request) { return :already_assigned }
@@ -81,7 +117,7 @@ pub fn Plan.refusal(self, request: Id<Request>, lab: Id<Lab>) -> Refusal? {
   if asked.only_lab is some(only) and only != lab { return :not_accepted }
 
   left = @water_left(@cruise.samples.at(asked.sample).bottle)
-  if asked.volume > left { return :too_little_water(left) }
+  if not (0 < @volume_wanted(asked, settled) <= left) { return :too_little_water(left) }
 
   if asked.analysis.is_destructive
       and @destroyers.get(asked.sample) is some(other)
@@ -94,7 +130,8 @@ pub fn Plan.refusal(self, request: Id<Request>, lab: Id<Lab>) -> Refusal? {
   none
 }
 
-pub fn Plan.assign(edit self, request: Id<Request>, lab: Id<Lab>) {
+// A `rest` takes all that its bottle has left, unless its volume was `settled` by an earlier plan.
+pub fn Plan.assign(edit self, request: Id<Request>, lab: Id<Lab>, settled: Quantity? = none) {
   claim if fails { identical(self, old self) }
   claim if succeeds {
     @assignments.get(request) == lab and not (old @assignments).has(request)
@@ -106,11 +143,13 @@ pub fn Plan.assign(edit self, request: Id<Request>, lab: Id<Lab>) {
 
   claim identical(@cruise, old @cruise)
 
-  if @refusal(request, lab) is some(refusal) { fail refusal }
+  if @refusal(request, lab, settled) is some(refusal) { fail refusal }
 
   asked = @cruise.requests.at(request)
+  volume = @volume_wanted(asked, settled)
   @assignments[request] = lab
-  @drawn.get_or_insert(@cruise.samples.at(asked.sample).bottle, 0) += asked.volume
+  if asked.volume is :rest { @rests[request] = volume }
+  @drawn.get_or_insert(@cruise.samples.at(asked.sample).bottle, 0) += volume
   @shipments.get_or_insert(lab, Set()).add(asked.sample)
   if asked.analysis.is_destructive { @destroyers[asked.sample] = lab }
 }
@@ -132,7 +171,7 @@ pub proof fn no_sample_is_destroyed_at_two_labs(plan: Plan, a: Id<Request>, b: I
 
 pub proof fn no_bottle_is_overdrawn(plan: Plan, bottle: Id<Bottle>) {
   require plan.cruise.bottles.has(bottle)
-  claim taken_from(bottle, plan.cruise, plan.assignments.keys())
+  claim taken_from(bottle, plan.cruise, plan.rests, plan.assignments.keys())
     <= plan.cruise.bottles.at(bottle).volume.units
 }
 

@@ -6,17 +6,27 @@ import ./draft { Draft }
 import ./plan { Plan }
 import ./sheet { Quantity }
 
-// Assigns the requests that can be met, earliest first. What is already assigned stays where it is.
+// Assigns the requests that can be met, earliest first, but each `rest` after all that give a
+// number. What is already assigned stays as it is.
 pub fn complete(edit plan: Plan) {
   claim every request, lab in old plan.assignments { plan.assignments.get(request) == lab }
   claim identical(plan.cruise, old plan.cruise)
 
   draft = search(plan)
+  var rests = List<(Id<Request>, Id<Lab>)>()
   for sample in plan.cruise.samples.by_id.ids() {
     for (request, lab) in draft.placed(sample) {
       if plan.assignments.has(request) { continue }
-      plan.assign(request, lab) catch _ { panic("a draft keeps to the rules") }
+      if plan.cruise.requests.at(request).volume is :rest {
+        rests.push((request, lab))
+      } else {
+        plan.assign(request, lab) catch _ { panic("a draft keeps to the rules") }
+      }
     }
+  }
+
+  for (request, lab) in rests {
+    plan.assign(request, lab) catch _ { panic("a draft keeps to the rules") }
   }
 }
 
@@ -33,13 +43,26 @@ fn search(plan: Plan) -> Draft {
   }
 
   var water = Map.of(cruise.bottles.by_id.ids(), bottle => (bottle, plan.water_left(bottle)))
-  var waiting = requests.filter(request => not plan.assignments.has(request))
+  open = requests.filter(request => not plan.assignments.has(request))
+  var numbered = open.filter(request => cruise.requests.at(request).volume is not :rest)
+  var rests = open.filter(request => cruise.requests.at(request).volume is :rest)
+  grant_all(plan, edit numbered, edit draft, edit water)
+  grant_all(plan, edit rests, edit draft, edit water)
+  draft
+}
 
+// Leaves in `waiting` the requests that can't be met.
+fn grant_all(
+  plan: Plan,
+  edit waiting: List<Id<Request>>,
+  edit draft: Draft,
+  edit water: Map<Id<Bottle>, Quantity>,
+) {
   // Placing one request can free a place for one that was passed over, so those are tried again.
   loop {
     count = waiting.size
     waiting.retain(request => not grant(plan, request, edit draft, edit water))
-    if waiting.size == count { return draft }
+    if waiting.size == count { return }
   }
 }
 
@@ -56,7 +79,8 @@ fn grant(
 ) -> Bool {
   asked = plan.cruise.requests.at(request)
   edit left = water[plan.cruise.samples.at(asked.sample).bottle]
-  if asked.volume > left { return false }
+  volume: Quantity = if asked.volume is :exactly(number) { number } else { left }
+  if not (0 < volume <= left) { return false }
 
   companions = draft.placed(asked.sample)
     .map(((other, _)) => other)
@@ -66,6 +90,6 @@ fn grant(
     )
   if not draft.place(asked.sample, request, companions) { return false }
 
-  left -= asked.volume
+  left -= volume
   true
 }

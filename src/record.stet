@@ -59,22 +59,29 @@ pub proof fn promises_read_back(record: Record) {
   claim Record.decode(record.encode()).promises == record.promises
 }
 
-// Whether the promise is this request, word for word, at this lab.
-pub spec fn describes(promise: Promise, cruise: Cruise, id: Id<Request>, lab: Id<Lab>) -> Bool {
+// Whether the promise is this request, word for word, at this lab and with the plan's volume.
+pub spec fn describes(promise: Promise, plan: Plan, id: Id<Request>, lab: Id<Lab>) -> Bool {
+  cruise = plan.cruise
   cruise.requests.get(id) is some(request)
     and cruise.labs.get(lab)?.name == promise.lab
     and cruise.samples.get(request.sample) is some(sample)
     and sample.identifier == promise.sample
     and request.analysis.name == promise.analysis
     and request.investigator == promise.investigator
-    and request.volume == promise.volume_ml
+    and has_volume(plan, id, promise.volume_ml)
     and request.analysis.is_destructive == promise.is_destructive
+}
+
+// Whether the request asks for this volume, or is a `rest` that comes to it.
+pub spec fn has_volume(plan: Plan, id: Id<Request>, volume: Quantity) -> Bool {
+  request = plan.cruise.requests.get(id) else return false
+  if request.volume is :exactly(asked) { asked == volume } else { plan.rests.get(id) == volume }
 }
 
 // Whether every assignment of the plan is among the promises.
 pub spec fn holds_plan(promises: [Promise], plan: Plan) -> Bool {
   every id, lab in plan.assignments {
-    any promise in promises { describes(promise, plan.cruise, id, lab) }
+    any promise in promises { describes(promise, plan, id, lab) }
   }
 }
 
@@ -114,7 +121,7 @@ pub fn Record.promise(edit self, plan: Plan) {
       sample: cruise.samples.at(request.sample).identifier,
       analysis: request.analysis.name,
       investigator: request.investigator,
-      volume_ml: request.volume,
+      volume_ml: plan.volume(id),
       is_destructive: request.analysis.is_destructive,
     }
   })
@@ -195,7 +202,7 @@ pub spec fn is_kept(promise: Promise, plan: Plan) -> Bool {
     and plan.cruise.find_lab(promise.lab) is some(lab)
     and plan.assignments.get(id) == lab
     and plan.cruise.requests.get(id) is some(request)
-    and request.volume == promise.volume_ml
+    and has_volume(plan, id, promise.volume_ml)
     and request.analysis.is_destructive == promise.is_destructive
 }
 
@@ -232,7 +239,7 @@ fn keep(promise: Promise, edit plan: Plan) {
     else fail Conflict { why: "it's no longer requested" }
 
   request = plan.cruise.requests.at(id)
-  if request.volume != promise.volume_ml {
+  if request.volume is :exactly(volume) and volume != promise.volume_ml {
     fail Conflict { why: "its volume was {quantity_text(promise.volume_ml)} mL then" }
   }
 
@@ -240,7 +247,10 @@ fn keep(promise: Promise, edit plan: Plan) {
     fail Conflict { why: "whether it's destructive has changed" }
   }
 
-  plan.assign(id, lab) catch refusal { fail Conflict { why: explain(refusal) } }
+  // The lab may have taken its `rest` already, so that isn't worked out again.
+  plan.assign(id, lab, settled: promise.volume_ml) catch refusal {
+    fail Conflict { why: explain(refusal) }
+  }
 }
 
 table explain(refusal: Refusal) -> Str {
@@ -270,8 +280,8 @@ pub proof fn no_mailed_sample_is_destroyed_elsewhere(
     == later.assignments[second]
 
   lab = mailed.assignments[first]
-  prove any promise in saved { describes(promise, mailed.cruise, first, lab) }
-  if saved.first_where(promise => describes(promise, mailed.cruise, first, lab)) is some(promise) {
+  prove any promise in saved { describes(promise, mailed, first, lab) }
+  if saved.first_where(promise => describes(promise, mailed, first, lab)) is some(promise) {
     prove is_among(promise, standing)
     if standing.first_where(renewed => is_same(renewed, promise)) is some(renewed) {
       goes_to_promised_lab(renewed, later, second)

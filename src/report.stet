@@ -15,7 +15,7 @@ pub fn tables(plan: Plan) -> Text {
     assigned.push([
       cruise.samples.at(request.sample).identifier,
       request.analysis.name,
-      quantity_text(request.volume),
+      quantity_text(plan.volume(id)),
       request.investigator,
       cruise.labs.at(lab).name,
     ])
