@@ -559,6 +559,29 @@ test "in a range row, each sample gets the rest of its own bottle" with scenario
   })
 }
 
+test "an unmet request's share is part of the rest, and it keeps its reason after a mailing"
+    with scenarios {
+  with_carboys("Lindqvist,1029,DIC,500,\nLindqvist,1041,DIC,500,\nReyes,1055,eDNA,rest,\n", () => {
+    set_carboy_labs(5, 1)
+    stdout = """
+      sample  analysis    mL  investigator  lab
+      1029    DIC        500  Lindqvist     Kiel
+      1055    eDNA      5000  Reyes         Bergen
+
+      lab     samples  capacity
+      Bergen        1         5
+      Kiel          1         1
+
+      """
+    why = "there's no room at Kiel"
+    stderr = "manifests: requests.csv:3: DIC on 1041 for Lindqvist is unmet: {why}\n"
+    expect run_command("plan c") == CommandResult { exit_code: 3, stdout, stderr }
+
+    expect run_command("{send_command} --partial").exit_code == 0
+    expect run_command("plan c") == CommandResult { exit_code: 3, stdout, stderr }
+  })
+}
+
 test "a rest is unmet if nothing is left" with scenarios {
   with_carboys("Reyes,1055,eDNA,rest,\nLindqvist,1041,DIC,5000,\n", () => {
     stdout = """

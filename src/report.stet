@@ -52,23 +52,60 @@ pub fn unmet(plan: Plan) -> List<Text> {
     request = plan.cruise.requests.at(id)
     sample = plan.cruise.samples.at(request.sample).identifier
     wish = "{request.analysis.name} on {sample} for {request.investigator}"
-    result[at] == "requests.csv:{request.line}: {wish} is unmet: {why_unmet(plan, id)}"
+    why = why_unmet(plan, id, reasons_in_turn(plan))
+    result[at] == "requests.csv:{request.line}: {wish} is unmet: {why}"
   }
 
+  in_turn = reasons_in_turn(plan)
   plan.cruise.requests.by_id.ids().filter(id => not plan.assignments.has(id)).map(id => {
     request = plan.cruise.requests.at(id)
     sample = plan.cruise.samples.at(request.sample).identifier
     wish = "{request.analysis.name} on {sample} for {request.investigator}"
-    "requests.csv:{request.line}: {wish} is unmet: {why_unmet(plan, id)}"
+    "requests.csv:{request.line}: {wish} is unmet: {why_unmet(plan, id, in_turn)}"
   })
 }
 
-fn why_unmet(plan: Plan, id: Id<Request>) -> Text {
+// A `rest` empties its bottle and may destroy its sample, which would hide what stopped the
+// requests before it. So this builds the plan again in the order of their turns, and looks at each
+// in its own.
+fn reasons_in_turn(plan: Plan) -> Map<Id<Request>, Text> {
+  requests = plan.cruise.requests
+  var reasons = Map<Id<Request>, Text>()
+  if plan.rests.is_empty() or plan.assignments.size == requests.by_id.size() { return reasons }
+
+  var so_far = Plan.new(plan.cruise)
+  for id, lab in plan.assignments {
+    if plan.rests.has(id) { continue }
+    so_far.assign(id, lab) catch _ { panic("part of a plan keeps to the rules") }
+  }
+
+  for id in requests.by_id.ids().sorted_by(id => requests.at(id).volume is :rest) {
+    if plan.rests.get(id) is some(settled) {
+      so_far.assign(id, plan.assignments[id], settled) catch _ {
+        panic("part of a plan keeps to the rules")
+      }
+    } else if not plan.assignments.has(id) and obstacle(so_far, id) is some(why) {
+      reasons[id] = why
+    }
+  }
+
+  reasons
+}
+
+// A request with no reason in its own turn was stopped by a later `rest`, such as a mailed one.
+fn why_unmet(plan: Plan, id: Id<Request>, in_turn: Map<Id<Request>, Text>) -> Text {
+  if in_turn.get(id) is some(why) { return why }
+  obstacle(plan, id) else panic("a completed plan leaves out only what it refuses")
+}
+
+// Returns why no lab can be given this request, or none if one can.
+fn obstacle(plan: Plan, id: Id<Request>) -> Text? {
   labs = plan.cruise.labs
   var full = List<Text>(), destroyer: Text? = none
   for lab in labs.by_id.ids() {
     match plan.refusal(id, lab) {
-      none | some(:already_assigned) => panic("a completed plan leaves out only what it refuses")
+      none => return none
+      some(:already_assigned) => panic("only unmet requests are explained")
       some(:not_accepted) => {}
       some(:too_little_water(left)) => return "its bottle has only {quantity_text(left)} mL left"
       some(:destroyed_at(other)) => destroyer = labs.at(other).name

@@ -22,3 +22,29 @@ test "each unmet request is given its reason" {
     "requests.csv:8: DIC on 1041 for Bo is unmet: there's no room at Kiel",
   ]
 }
+
+fn reasons_for(requests: Str) -> List<Text> {
+  var plan = Plan.new(inputs.read_cruise(files_with(requests)))
+  planner.complete(edit plan)
+  unmet(plan).map(line => "{line.split_text(" is unmet: ")[1]}")
+}
+
+const kiel_is_full = "Ann,1032,DIC,5,\nAnn,1041,DIC,5,\n"
+
+test "a rest that takes the water, or destroys the sample, doesn't hide an earlier reason" {
+  rest = "Cy,1010,{each("salinity", "nutrients")},rest,\n"
+  expect reasons_for(kiel_is_full + rest + "Bo,1010,DIC,5,\n") == ["there's no room at Kiel"]
+  expect reasons_for(kiel_is_full + "Bo,1010,DIC,rest,\n" + rest) == ["there's no room at Kiel"]
+  expect reasons_for(rest + "Ann,1029,DIC,900,\nBo,1029,DIC,200,\n")
+    == ["its bottle has only 100 mL left"]
+}
+
+test "a second rest finds its bottle empty, whether or not its lab has room" {
+  expect reasons_for(each("", kiel_is_full) + "Cy,1010,salinity,rest,\nBo,1029,DIC,rest,\n")
+    == ["its bottle has only 0 mL left"]
+}
+
+test "a rest can't take a sample from the lab that destroys it" {
+  expect reasons_for("Cy,1010,nutrients,rest,Bergen\nBo,1010,DIC,5,\n")
+    == ["the sample goes to Kiel for another destructive analysis"]
+}
