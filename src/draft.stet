@@ -57,6 +57,14 @@ fn Draft.remove_parcel(edit self, lab: Id<Lab>, sample: Id<Sample>) -> List<Id<R
   parcel
 }
 
+// Takes a request out of its place, if it has one.
+pub fn Draft.withdraw(edit self, sample: Id<Sample>, request: Id<Request>) {
+  (_, lab) = @placed(sample).first_where(((other, _)) => other == request) else return
+  staying = @remove_parcel(lab, sample).filter(other => other != request)
+  @add(lab, sample, staying)
+  @gather(sample)
+}
+
 fn Draft.apply(edit self, move: Move) {
   parcel = @remove_parcel(move.from, move.sample)
   @add(move.to, move.sample, parcel)

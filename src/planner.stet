@@ -45,10 +45,23 @@ fn search(plan: Plan) -> Draft {
   var water = Map.of(cruise.bottles.by_id.ids(), bottle => (bottle, plan.water_left(bottle)))
   open = requests.filter(request => not plan.assignments.has(request))
   var numbered = open.filter(request => cruise.requests.at(request).volume is not :rest)
-  var rests = open.filter(request => cruise.requests.at(request).volume is :rest)
+  rests = open.filter(request => cruise.requests.at(request).volume is :rest)
   grant_all(plan, edit numbered, edit draft, edit water)
-  grant_all(plan, edit rests, edit draft, edit water)
-  draft
+  if rests.is_empty() { return draft }
+
+  // Making room for a rest can free a place for a numbered request, which comes first. So the rests
+  // are taken out again, and stand only if no such request can then be met.
+  loop {
+    var unmet_rests = copy rests, spare_water = copy water
+    grant_all(plan, edit unmet_rests, edit draft, edit spare_water)
+    if numbered.is_empty() { return draft }
+
+    with_rests = copy draft
+    for request in rests { draft.withdraw(cruise.requests.at(request).sample, request) }
+    count = numbered.size
+    grant_all(plan, edit numbered, edit draft, edit water)
+    if numbered.size == count { return with_rests }
+  }
 }
 
 // Leaves in `waiting` the requests that can't be met.

@@ -1,6 +1,8 @@
 import random
 import ./fixtures { files_with, usual_labs }
 import ./inputs
+import ./report
+import ./sheet { quantity_text }
 
 // Returns the lab of each request, in order, with "-" for one that is unmet.
 fn lab_names(plan: Plan) -> List<Text> {
@@ -67,6 +69,23 @@ test "a request that was passed over gets a place that a later one frees" {
   expect labs_chosen(requests, labs) == "P Q R Q P Q"
 }
 
+// A long search found this one too. The rest trades 1029 to P, which can do its optics as well.
+test "a numbered request gets a place that a rest frees, and its water too" {
+  (volume, chosen, rests) = each(("5", "Q P P R P", "985"), ("990", "Q P P R -", ""))
+  labs =
+    "P,p@p.test,1,nutrients;optics;salinity\nQ,q@q.test,1,salinity;nutrients\nR,r@r.test,1,optics\n"
+  requests = """
+    A,1032,salinity,5,
+    B,1029,nutrients,5,
+    C,1029,optics,5,
+    D,1010,optics,{volume},
+    E,1029,nutrients,rest,P
+    """
+  plan = planned(requests, labs)
+  expect lab_names(plan).join(" ") == chosen
+  expect plan.rests.values().map(quantity_text).join(" ") == rests
+}
+
 const full_labs = "Bergen,b@bergen.test,1,nutrients;salinity\nKiel,k@kiel.test,1,nutrients\n"
 
 test "two samples trade places, so that one's new lab can do all of its requests" {
@@ -119,7 +138,13 @@ const identifiers: [Str] = ["1010", "1029", "1032", "1041"]
 
 fn SmallLab.does(self, kind: Kind) -> Bool { @first == kind or @others.has(kind) }
 
-fn generated_plan(labs: [SmallLab], wishes: [Wish], mailed: [(Int, Int)] = []) -> Plan {
+// `rests` has the positions of the wishes that ask for the rest, in place of their own volumes.
+fn generated_plan(
+  labs: [SmallLab],
+  wishes: [Wish],
+  mailed: [(Int, Int)] = [],
+  rests: [Int] = [],
+) -> Plan {
   var lab_rows = "", request_rows = ""
   for at, lab in labs {
     analyses = Kind.all.filter(kind => lab.does(kind)).map(kind => kind.name).join(";")
@@ -128,9 +153,8 @@ fn generated_plan(labs: [SmallLab], wishes: [Wish], mailed: [(Int, Int)] = []) -
 
   for at, wish in wishes {
     only_lab = if wish.only_lab is some(lab) { "{lab}" } else { "" }
-    request_rows.add(
-      "PI {at},{identifiers[wish.sample]},{wish.kind.name},{wish.hundreds}00,{only_lab}\n"
-    )
+    volume = if rests.has(at) { "rest" } else { "{wish.hundreds}00" }
+    request_rows.add("PI {at},{identifiers[wish.sample]},{wish.kind.name},{volume},{only_lab}\n")
   }
 
   planned(request_rows, lab_rows, mailed)
@@ -274,6 +298,55 @@ test "no trade breaks a rule or undoes a request, and none is left that would me
   for at in 1..wishes.size {
     if met_wishes(labs, wishes[..at + 1], mailed).size <= at { break }
     expect is_met[at]
+  }
+}
+
+test "a rest takes all that is left, and nothing that a numbered request could have had" (
+  seed: u64,
+  even_labs: [SmallLab; 3],
+  even_wishes: [Wish; 8],
+) {
+  var rng = random.stream(seed, each(0..5))
+  (labs, wishes) = if rng.chance(0.5) {
+    crowded_cruise(edit rng)
+  } else {
+    (copy even_labs[..], copy even_wishes[..])
+  }
+
+  positions = List.filled_by(8, at => at)
+  rests = positions.filter(_ => rng.chance(0.3))
+  numbered = positions.filter(at => not rests.has(at))
+  plan = generated_plan(labs, wishes, rests: rests)
+  chosen = lab_names(plan).map(name => name.to_int())
+  expect report.unmet(plan).size == chosen.count(lab => lab is none)
+
+  // The numbered wishes lose nothing to the rests, even if those come first.
+  granted = numbered.filter_map(at => (wishes[at], try chosen[at]))
+  for (position, _) in met_wishes(labs, numbered.map(at => wishes[at]), []) {
+    expect chosen[numbered[position]] is not none
+  }
+
+  for at in numbered.filter(at => chosen[at] is none) {
+    for lab in 0..3 { expect not is_allowed(labs, granted + [(wishes[at], lab)]) }
+  }
+
+  // In `is_allowed`, the least volume stands for a rest.
+  least = wishes.map(wish => Wish { ..wish, hundreds: 1 })
+  taken = rests.filter_map(at => (least[at], try chosen[at]))
+  expect is_allowed(labs, granted + taken)
+  for at in rests {
+    bottle = max(wishes[at].sample, 1)
+    takers = taken.count(((wish, _)) => max(wish.sample, 1) == bottle)
+    if chosen[at] is none {
+      for lab in 0..3 {
+        expect takers > 0 or not is_allowed(labs, granted + taken + [(least[at], lab)])
+      }
+    } else {
+      drawn = granted.filter(((wish, _)) => max(wish.sample, 1) == bottle)
+      left = 10 - drawn.sum(((wish, _)) => wish.hundreds)
+      expect takers == 1
+      expect quantity_text(plan.volume(plan.cruise.requests.by_id.id_at(at))) == "{left}00"
+    }
   }
 }
 
