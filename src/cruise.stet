@@ -125,6 +125,10 @@ pub fn Cruise.station_of(self, sample: Id<Sample>) -> Text {
   @bottles.name_of(@samples.at(sample).bottle).0
 }
 
+pub fn Cruise.bottle_of(self, request: Id<Request>) -> Id<Bottle> {
+  @samples.at(@requests.at(request).sample).bottle
+}
+
 // Returns false if the identifier is taken.
 pub fn Cruise.add_sample(edit self, sample: Sample) -> Bool {
   require @bottles.has(sample.bottle)

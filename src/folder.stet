@@ -55,5 +55,6 @@ pub fn make_plan(folder: Path, mailed: Record) -> Plan {
 
   var plan = mailed.promised_plan(inputs.read_cruise(files))
   planner.complete(edit plan)
+  mailed.check_rests(plan)
   plan
 }

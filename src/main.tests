@@ -669,6 +669,40 @@ test "a mailed rest neither grows nor shrinks with its bottle" with scenarios {
   })
 }
 
+fn set_reyes_volume(volume: Str) {
+  set_requests(numbered_requests + rest_request.replace("rest", volume))
+}
+
+test "a mailed volume may be rewritten from or to rest only if it comes to the same"
+    with scenarios {
+  (mailed, edited, refused_as) = each(
+    ("9450", "rest", ""),
+    ("rest", "9450", ""),
+    ("9000", "rest", "9000"),
+    ("rest", "9000", "9450"),
+  )
+  with_carboys("", () => {
+    set_reyes_volume(mailed)
+    expect run_command(send_command).exit_code == 0
+    expect (read_file("c/mailed.json") else "").count("is_rest") == mailed.count("rest")
+
+    set_reyes_volume(edited)
+    if refused_as.is_empty() {
+      expect run_command("plan c") == CommandResult { stdout: plan_with_rest }
+      expect run_command(send_command).stdout == "no lab needs a new manifest\n"
+
+      // A released request that is met again leaves the same rest.
+      expect run_command("release c Kiel").exit_code == 0
+      expect run_command("plan c") == CommandResult { stdout: plan_with_rest }
+    } else {
+      expect run_command(each("plan c", "summary c", send_command)) == refusal([
+        "mailed.json: eDNA on 1032 for Reyes is promised to Bergen, but its volume was {refused_as} mL then",
+        "undo those edits, or use `release` once the lab has agreed to leave a sample alone",
+      ])
+    }
+  })
+}
+
 test "send mails each lab its own samples, once" with scenarios {
   with_cruise(usual_requests, () => {
     since = checkpoint()

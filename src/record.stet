@@ -3,7 +3,7 @@
 import idmap { Id }
 import json { Json }
 import unicode
-import ./cruise { Cruise, Lab, Request }
+import ./cruise { Bottle, Cruise, Lab, Request }
 import ./plan { Plan, Refusal }
 import ./sample_id
 import ./sheet { Mistakes, Quantity, quantity_text }
@@ -18,6 +18,7 @@ pub data Promise {
   investigator: Text,
   volume_ml: Quantity,
   is_destructive: Bool,
+  is_rest: Bool? = none,  // none, and so left out of the file, if it was asked for as a number
 }
 
 // The latest manifest that a lab may have received. It's confirmed once the relay has accepted it.
@@ -123,6 +124,7 @@ pub fn Record.promise(edit self, plan: Plan) {
       investigator: request.investigator,
       volume_ml: plan.volume(id),
       is_destructive: request.analysis.is_destructive,
+      is_rest: if request.volume is :rest { true } else { none },
     }
   })
 }
@@ -218,20 +220,52 @@ pub fn Record.promised_plan(self, take cruise: Cruise) -> Plan {
       every kept in @promises[..at] { is_kept(kept, plan) }
     }
 
-    keep(promise, edit plan) catch conflict {
-      wish = "{promise.analysis} on {promise.sample} for {promise.investigator}"
-      messages.push("{file_name}: {wish} is promised to {promise.lab}, but {conflict.why}")
-    }
+    keep(promise, edit plan) catch conflict { messages.push(conflict.message(promise)) }
   }
 
   if messages.is_empty() { return plan }
+  fail undone_by_edits(messages)
+}
+
+// Fails if a mailed number has been rewritten as a `rest` that comes to something else. That takes
+// the completed plan, since it depends on which of the numbered requests are met.
+pub fn Record.check_rests(self, plan: Plan) {
+  if plan.rests.is_empty() { return }
+
+  cruise = plan.cruise
+  var left = Map<Id<Bottle>, Quantity>()
+  for id, volume in plan.rests {
+    bottle = cruise.bottle_of(id)
+    left.get_or_insert(bottle, plan.water_left(bottle)) += volume
+  }
+
+  messages = @promises.filter(promise => promise.is_rest != true).filter_map(promise => {
+    id = cruise.find_request(promise.sample, promise.analysis, promise.investigator)
+      else panic("the plan keeps every promise")
+    if not plan.rests.has(id) or left[cruise.bottle_of(id)] == promise.volume_ml { return none }
+    changed_volume(promise).message(promise)
+  })
+
+  if not messages.is_empty() { fail undone_by_edits(messages) }
+}
+
+fn undone_by_edits(take messages: List<Text>) -> Mistakes {
   messages.push(
     "undo those edits, or use `release` once the lab has agreed to leave a sample alone"
   )
-  fail Mistakes { messages }
+  Mistakes { messages }
 }
 
 data Conflict { why: Text }
+
+fn Conflict.message(self, promise: Promise) -> Text {
+  wish = "{promise.analysis} on {promise.sample} for {promise.investigator}"
+  "{file_name}: {wish} is promised to {promise.lab}, but {@why}"
+}
+
+fn changed_volume(promise: Promise) -> Conflict {
+  Conflict { why: "its volume was {quantity_text(promise.volume_ml)} mL then" }
+}
 
 fn keep(promise: Promise, edit plan: Plan) {
   lab = plan.cruise.find_lab(promise.lab) else fail Conflict { why: "that lab is no longer listed" }
@@ -240,7 +274,7 @@ fn keep(promise: Promise, edit plan: Plan) {
 
   request = plan.cruise.requests.at(id)
   if request.volume is :exactly(volume) and volume != promise.volume_ml {
-    fail Conflict { why: "its volume was {quantity_text(promise.volume_ml)} mL then" }
+    fail changed_volume(promise)
   }
 
   if request.analysis.is_destructive != promise.is_destructive {
