@@ -4,7 +4,9 @@ import csv
 import server/scenarios {
   CommandResult, OutgoingCall, checkpoint, power_loss, read_file, run_command, set_peer,
 }
-import ./model { Edit, Lab, Request, Sample, Sheets, Task, destroyers_of, samples_at, yes_or_no }
+import ./model {
+  Edit, Lab, Portion, Request, Sample, Sheets, Task, destroyers_of, samples_at, yes_or_no,
+}
 
 // Returns the words on each line of the first table in this text that has these headings.
 fn table_in(text: Str, headings: Str) -> List<List<Text>> {
@@ -25,7 +27,7 @@ fn true_reasons(sheets: Sheets, request: Request, tasks: [Task]) -> List<Text> {
 
   var reasons = List<Text>()
   left = sheets.water_left(sample, tasks)
-  if left < request.portion { reasons.push("its bottle has only {left * 100} mL left") }
+  if left < (request.portion else 1) { reasons.push("its bottle has only {left * 100} mL left") }
 
   if labs.all(lab => {
     held = samples_at(lab, tasks)
@@ -44,9 +46,34 @@ fn true_reasons(sheets: Sheets, request: Request, tasks: [Task]) -> List<Text> {
   reasons
 }
 
+// The rests that are planned after a request don't count, unless nothing else is in its way.
+fn fair_reasons(sheets: Sheets, request: Request, tasks: [Task]) -> List<Text> {
+  above = sheets.requests[..sheets.requests.find(request) else panic("it's requested")]
+  earlier = tasks.filter(task => {
+    not sheets.asks_for_rest(task.wish)
+      or (request.portion is none and above.any(other => other.wish == task.wish))
+  })
+
+  reasons = true_reasons(sheets, request, earlier)
+  if reasons.is_empty() { true_reasons(sheets, request, tasks) } else { reasons }
+}
+
+// Each rest that wasn't mailed has to be all that the other tasks leave, and is in no numbered
+// request's way.
+fn expect_rests(sheets: Sheets, tasks: [Task], mailed: [Task], unmet: [Request]) {
+  others = tasks.filter(task => mailed.has(task) or not sheets.asks_for_rest(task.wish))
+  for task in tasks {
+    expect others.has(task) or task.portion == sheets.water_left(task.wish.sample, others)
+  }
+
+  for request in unmet {
+    expect request.portion is none or not true_reasons(sheets, request, others).is_empty()
+  }
+}
+
 // Returns the tasks that `plan` has shown. They have to keep the rules, and each request has to be
 // either among them once, or reported once with a true reason.
-pub fn tasks_shown(sheets: Sheets, shown: CommandResult) -> List<Task> {
+pub fn tasks_shown(sheets: Sheets, shown: CommandResult, mailed: [Task] = []) -> List<Task> {
   var rows = table_in(shown.stdout, "sample analysis mL investigator lab")
   var tasks = List<Task>(), unmet = List<(Request, Text)>()
   for at, request in sheets.requests {
@@ -54,9 +81,11 @@ pub fn tasks_shown(sheets: Sheets, shown: CommandResult) -> List<Task> {
     analysis = sheets.spelling(request.wish.analysis.name)
     investigator = sheets.spelling(request.wish.investigator.name)
     if rows.first() is some(row)
-        and row[..4].join(" ") == "{sample} {analysis} {request.portion}00 {investigator}" {
+        and [row[0], row[1], row[3]].join(" ") == "{sample} {analysis} {investigator}" {
       lab = Lab.from_name(row[4].lower_ascii()) else panic("there's no such lab")
-      tasks.push(sheets.task(request, lab))
+      task = sheets.task(request, lab, rest: (row[2].to_int() else panic("it's a number")) / 100)
+      expect row[2] == "{task.portion}00"
+      tasks.push(task)
       _ = rows.remove(0)
     } else {
       wish = "{analysis} on {sample} for {investigator}"
@@ -65,6 +94,7 @@ pub fn tasks_shown(sheets: Sheets, shown: CommandResult) -> List<Task> {
   }
 
   expect rows.is_empty() and sheets.allows(tasks)
+  expect_rests(sheets, tasks, mailed, unmet.map(((request, _)) => request))
   loads = sheets.listed_labs().map(lab => {
     capacity = sheets.labs[Int(lab)].capacity
     "{sheets.spelling(lab.name)} {samples_at(lab, tasks).size} {capacity}"
@@ -75,7 +105,7 @@ pub fn tasks_shown(sheets: Sheets, shown: CommandResult) -> List<Task> {
   complaints = shown.stderr.lines()
   expect complaints.size == unmet.size
   for at, (request, opening) in unmet {
-    expect true_reasons(sheets, request, tasks).map(why => opening + why).has(complaints[at])
+    expect fair_reasons(sheets, request, tasks).map(why => opening + why).has(complaints[at])
   }
 
   expect shown.exit_code == if unmet.is_empty() { 0 } else { 3 }
@@ -206,10 +236,34 @@ fn History.receive(edit self, lab: Lab, mail: OutgoingCall, owed: Inbox) {
   @inboxes[lab] = owed
 }
 
+// Returns a task that was mailed as a number, and is now asked for as a rest that isn't that
+// number. Which numbered requests are met is taken from a plan in which those rows have their
+// numbers back.
+fn History.changed_rest(self) -> Task? {
+  rewritten = @binding.filter(
+    task => @sheets.asks_for_rest(task.wish) and not @mailed_sheets.asks_for_rest(task.wish)
+  )
+  if rewritten.is_empty() { return none }
+
+  var restored = @sheets
+  for edit request in restored.requests {
+    if rewritten.first_where(task => task.wish == request.wish) is some(task) {
+      request.portion = Portion.of(task.portion)
+    }
+  }
+
+  restored.write()
+  tasks = tasks_shown(restored, run_command("plan c"), @binding)
+  @sheets.write()
+
+  numbered = tasks.filter(task => not @sheets.asks_for_rest(task.wish))
+  rewritten.first_where(task => task.portion != @sheets.water_left(task.wish.sample, numbered))
+}
+
 // Returns the file that has to stop any plan from being made.
 fn History.obstacle(self) -> Text? {
   if @sheets.mistaken_file() is some(file) { return "{file.name}.csv" }
-  if @sheets.allows(@binding) { none } else { "mailed.json" }
+  if @sheets.allows(@binding) and @changed_rest() is none { none } else { "mailed.json" }
 }
 
 // Runs `send` with these options, expects it to mail and save nothing, and returns its result.
@@ -245,7 +299,7 @@ fn History.send(edit self, relay: Relay, options: Str) {
     return
   }
 
-  tasks = tasks_shown(@sheets, shown)
+  tasks = tasks_shown(@sheets, shown, @binding)
   expect_summary(@sheets, tasks)
   expect @binding.all(task => tasks.has(task))
   if tasks.size < @sheets.requests.size and not options.contains("--partial") {
@@ -342,4 +396,6 @@ pub fn History.clear_the_way(edit self, by_releasing: Bool) {
       count = 1
     }
   }
+
+  while @changed_rest() is some(task) { @release(task.lab, [task.wish.sample]) }
 }

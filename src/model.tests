@@ -29,10 +29,16 @@ pub type BottleSize = Int where 3 <= it <= 12
 pub type Capacity = Int where 0 <= it <= 3
 
 pub data Wish { investigator: Investigator, sample: Sample, analysis: Analysis }
-pub data Request { wish: Wish, portion: Portion, only_lab: Lab? }
+
+// With no portion, it asks for the rest of its bottle.
+pub data Request { wish: Wish, portion: Portion?, only_lab: Lab? }
+
+pub fn volume_cell(portion: Portion?) -> Text {
+  if portion is some(hundreds) { "{hundreds}00" } else { "rest" }
+}
 
 // One line of a plan, or of a manifest.
-pub data Task { wish: Wish, lab: Lab, portion: Portion, is_destructive: Bool }
+pub data Task { wish: Wish, lab: Lab, portion: Int, is_destructive: Bool }
 
 pub data LabRow {
   accepts: Set<Analysis>,
@@ -60,7 +66,7 @@ pub type Edit =
   | ask_first(Request)
   | ask_last(Request)
   | withdraw(position: u8)
-  | set_portion(position: u8, Portion)
+  | set_portion(position: u8, Portion?)
   | name_lab(position: u8, Lab?)
   | set_capacity(Lab, Capacity)
   | toggle_accepted(Lab, Analysis)
@@ -155,7 +161,7 @@ fn Sheets.lines(self, file: File) -> List<Text> {
     :requests => ["investigator,sample,analysis,volume_ml,lab"] + @requests.map(request => {
       wish = request.wish
       asked = "{@spelling(wish.investigator.name)},{wish.sample.identifier},{wish.analysis.name}"
-      "{asked},{request.portion}00,{request.only_lab?.name else ""}"
+      "{asked},{volume_cell(request.portion)},{request.only_lab?.name else ""}"
     })
   }
 }
@@ -181,9 +187,14 @@ pub fn Sheets.mistaken_file(self) -> File? {
   none
 }
 
-pub fn Sheets.task(self, request: Request, lab: Lab) -> Task {
+pub fn Sheets.asks_for_rest(self, wish: Wish) -> Bool {
+  @request_for(wish) is some(request) and request.portion is none
+}
+
+// `rest` is the task's portion if the request gives none.
+pub fn Sheets.task(self, request: Request, lab: Lab, rest: Int) -> Task {
   is_destructive = @destructive.has(request.wish.analysis)
-  Task { wish: request.wish, lab, portion: request.portion, is_destructive }
+  Task { wish: request.wish, lab, portion: request.portion else rest, is_destructive }
 }
 
 pub fn samples_at(lab: Lab, tasks: [Task]) -> Set<Sample> {
@@ -212,7 +223,8 @@ pub fn Sheets.may_go_to(self, request: Request, lab: Lab) -> Bool {
 pub fn Sheets.allows(self, tasks: [Task]) -> Bool {
   tasks.all(task => {
     request = @request_for(task.wish) else return false
-    task == @task(request, task.lab)
+    task == @task(request, task.lab, rest: task.portion)
+      and task.portion > 0
       and @may_go_to(request, task.lab)
       and destroyers_of(task.wish.sample, tasks).size <= 1
       and @water_left(task.wish.sample, tasks) >= 0

@@ -1,7 +1,7 @@
 // A drawn log and drawn range rows, and how to write those out one sample to a row. This is written
 // from the ticket's words, and uses none of the program's code.
 import ./fixtures { range_header }
-import ./model { Analysis, Investigator, Lab, Portion }
+import ./model { Analysis, Investigator, Lab, Portion, volume_cell }
 
 const identifiers: [Str] = ["1093", "1010", "1086", "1029", "1078", "1032", "1064", "1041"]
 
@@ -92,7 +92,7 @@ pub data Row {
   investigator: Investigator,
   samples: Samples,
   analysis: Analysis,
-  portion: Portion,
+  portion: Portion?,
   lab: Lab?,
 }
 
@@ -108,7 +108,7 @@ fn Row.typed(self) -> Text {
     ].join(",")
   }
 
-  "{@investigator.name},{cells},{@analysis.name},{@portion}00,{@lab?.name else ""}\n"
+  "{@investigator.name},{cells},{@analysis.name},{volume_cell(@portion)},{@lab?.name else ""}\n"
 }
 
 pub fn requests_csv(rows: [Row]) -> Text {
