@@ -46,6 +46,13 @@ pub fn make_plan(folder: Path, mailed: Record) -> Plan {
     last inputs.read_cruise returned cruise and identical(result.cruise, cruise)
   }
 
+  // A `rest` that isn't promised is all that the other assignments leave in its bottle.
+  claim if succeeds {
+    last Record.promised_plan returned promised and every request, _ in result.rests {
+      promised.rests.has(request) or result.is_emptied_for(request)
+    }
+  }
+
   files = inputs.Files {
     analyses: io.read_text("{folder}/analyses.csv"),
     labs: io.read_text("{folder}/labs.csv"),

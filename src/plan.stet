@@ -75,6 +75,14 @@ spec fn taken_by(
   if asked.volume is :exactly(volume) { volume.units } else { (rests.get(request) else 0).units }
 }
 
+// Whether the assignments take every drop of the bottle that this request's sample came from.
+pub spec fn Plan.is_emptied_for(self, request: Id<Request>) -> Bool {
+  @cruise.requests.get(request) is some(asked)
+    and @cruise.samples.get(asked.sample) is some(sample)
+    and @cruise.bottles.get(sample.bottle) is some(logged)
+    and taken_from(sample.bottle, @cruise, @rests, @assignments.keys()) == logged.volume.units
+}
+
 pub type Refusal =
   | already_assigned
   | not_accepted
@@ -92,6 +100,9 @@ pub fn Plan.sample_count(self, lab: Id<Lab>) -> Size { @shipments.get(lab)?.size
 
 // Returns what an assigned request takes from its bottle.
 pub fn Plan.volume(self, request: Id<Request>) -> Quantity {
+  // It's the number that counts against the bottle.
+  claim result.units == taken_by(request, @cruise.bottle_of(request), @cruise, @rests)
+
   if @cruise.requests.at(request).volume is :exactly(volume) { volume } else { @rests[request] }
 }
 
@@ -142,6 +153,18 @@ pub fn Plan.assign(edit self, request: Id<Request>, lab: Id<Lab>, settled: Quant
   }
 
   claim identical(@cruise, old @cruise)
+  claim every other: Id<Request> {
+    other == request or @rests.get(other) == (old @rests).get(other)
+  }
+
+  // A `rest` keeps its settled volume, or else empties its bottle. No bottle gets water back.
+  claim if succeeds and @rests.get(request) is some(volume) {
+    if settled is some(kept) { volume == kept } else { @is_emptied_for(request) }
+  }
+
+  claim every other: Id<Request> {
+    if (old self).is_emptied_for(other) { @is_emptied_for(other) }
+  }
 
   if @refusal(request, lab, settled) is some(refusal) { fail refusal }
 

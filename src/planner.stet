@@ -12,6 +12,12 @@ pub fn complete(edit plan: Plan) {
   claim every request, lab in old plan.assignments { plan.assignments.get(request) == lab }
   claim identical(plan.cruise, old plan.cruise)
 
+  // An earlier `rest` keeps its volume, and a new one leaves nothing in its bottle.
+  claim every request, volume in old plan.rests { plan.rests.get(request) == volume }
+  claim every request, _ in plan.rests {
+    (old plan.rests).has(request) or plan.is_emptied_for(request)
+  }
+
   draft = search(plan)
   var rests = List<(Id<Request>, Id<Lab>)>()
   for sample in plan.cruise.samples.by_id.ids() {
