@@ -55,12 +55,12 @@ A request that names a lab goes there or nowhere. Labs are read only from a colu
 requests.csv has no such column, a row is bad when a whole cell in an ignored column is a lab's
 name, in any case. To keep labs' names as notes, add a `lab` column, even an empty one.
 
-Earlier requests come first. Each goes to a lab that has its sample already, or else to the first
-that has room, and samples are moved between labs to make room. Failing that, samples are traded.
-The request's sample leaves one lab, with all its requests there, for a lab that accepts those and
-the new one. Other samples are passed along from lab to lab in the same way, and the place that it
-left counts as free. A request that is met stays met, and one that was mailed or names its lab
-never moves.
+Earlier requests come first, except those for the `rest` (see below). Each goes to a lab that has
+its sample already, or else to the first that has room, and samples are moved between labs to make
+room. Failing that, samples are traded. The request's sample leaves one lab, with all its requests
+there, for a lab that accepts those and the new one. Other samples are passed along from lab to lab
+in the same way, and the place that it left counts as free. A numbered request that is met stays
+met, and a request that was mailed or names its lab never moves.
 
 The search goes no further. It follows one chain of labs, and doesn't divide another sample's
 requests between labs, or take a sample out of two labs at once. So when samples have several
@@ -98,6 +98,28 @@ skipped or not.
 
 After a mailing, newly logged samples that match are new requests. An edit that takes a mailed
 sample out of its range is refused, as removing its row would be.
+
+## Taking the rest of a bottle
+
+In requests.csv, `volume_ml` may be `rest`, in any case, for one sample or for a range. It asks for
+what the sample's bottle has left after the numbered requests, those that give a number, wherever
+they are in the file. If these three samples are from one 10,000 mL bottle, Reyes gets 9450 mL:
+
+    investigator,sample,analysis,volume_ml,lab
+    Reyes,1032,eDNA,rest,
+    Okafor,1010,nutrients,50,
+    Lindqvist,1029,DIC,500,
+
+In a range row, such as `Reyes,,all,,carboy,,eDNA,rest,`, each sample gets its own bottle's figure.
+`plan`, the mail and its attachment all give the number.
+
+`rest` requests are planned after all the others, in the order of the file, so they get only the
+room that the others leave. An unmet request takes no water, so its share is part of the rest. If
+nothing is left, the `rest` is unmet.
+
+Once it's mailed, a `rest` keeps its number, since the lab may have taken the water. A request that
+you add for that bottle is then unmet, and water that you free isn't added to it. To have it worked
+out again, `release` its sample.
 
 ## The summary
 
@@ -155,6 +177,10 @@ Proved, for every input. After each rule is where its proof stops.
   add up to no more than it held, and no lab has more samples than its capacity. Each assignment
   joins a real request to a real lab that accepts its analysis. That the search meets the requests
   that it should, with or without a trade, is only tested.
+- **The rest of a bottle.** A `rest` that is met gets more than 0 mL. Unless it was mailed, that is
+  exactly what the plan's other assignments leave in its bottle, and if it was, it's the number that
+  was mailed. That numbered requests come first, for water and for room, is only tested. So is
+  refusing a mailed number that is rewritten as a different `rest`.
 - **Unmet requests.** Each request that has no lab is reported once, with its line, analysis, sample
   and investigator. That comes before any mail, and then there is none without `--partial`. That the
   reason given is true, and the tables that `plan` prints, are only tested.
@@ -162,10 +188,11 @@ Proved, for every input. After each rule is where its proof stops.
   station are those of the plan. It saves nothing, and reports success just if every request is met.
   Telling stations apart, and turning the numbers into the table, are only tested.
 - **Mails.** A manifest's entries are exactly the requests assigned to its lab, each with its own
-  sample and bottle. Every mail is made from one lab's manifest, and is addressed to that lab alone.
-  A `send` that begins mailing and runs to its end reports a failed mailing unless the relay took
-  every mail that was due, even if the disk fails. Which labs are due one, the messages and exit
-  codes, and turning entries into the table and the attachment, are only tested.
+  sample and bottle, and the number of mL that the plan counts against that bottle. Every mail is
+  made from one lab's manifest, and is addressed to that lab alone. A `send` that begins mailing and
+  runs to its end reports a failed mailing unless the relay took every mail that was due, even if
+  the disk fails. Which labs are due one, the messages and exit codes, and turning entries into the
+  table and the attachment, are only tested.
 - **From one mailing to the next.** The step that lets a mail leave succeeds only once it has saved
   every assignment of the plan. Saved assignments read back unchanged, a plan keeps all those in the
   record, and `send` drops none. So until a sample is released, no later plan has a second lab
@@ -185,7 +212,8 @@ Besides the examples, tests draw histories of edits, sends, failed mails, releas
 a small cruise, and compare the plans, summaries, refusals, mails and exit codes with a model of the
 rules. Others draw spellings of bottles, labs' names in ignored columns, names that are nearly
 dates, range rows, which are compared with their samples written out, and crowded cruises, in which
-every trade is tried for each unmet request.
+every trade is tried for each unmet request. The histories, the range rows and some crowded cruises
+have `rest` requests too.
 
 A script mails a cruise of 60,000 samples and 120,000 requests to 40 labs, which takes a few seconds
 each time, and checks what arrives. A second trades as many samples among 40 full labs. A third logs
@@ -193,4 +221,6 @@ in to a relay, and checks that the password is sent only through TLS, to a relay
 is trusted, and that only a login that is refused for good is reported as one. A fourth plans and
 summarizes a thousand range rows on 120,000 samples, which takes about a second, or several if the
 rows overlap heavily. Planning takes as long as it would for the samples written out, so a million
-requests among 40 full labs take over half a minute.
+requests among 40 full labs take over half a minute. A fifth asks for the rest of 60,000 bottles
+after 120,000 numbered requests. That takes about 4 seconds, or 10 to 20 if the labs are so full
+that samples are traded again and again.
