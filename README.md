@@ -161,44 +161,51 @@ The tool doesn't guard against these:
 
 ## What is proved, and what is tested
 
-Proved, for every input. After each rule is where its proof stops.
+The rules below are proved for every input, apart from what each calls only tested. Two gaps apply
+to them all:
+- The proofs start from what was read from the files, and end at the plan and the manifests'
+  entries. Reading the cells is only tested, and that includes telling which samples share a bottle.
+  So are the exit codes, the wording of messages, and writing out the tables and the attachment,
+  including that a mail prints the same number of mL as `plan`.
+- They don't cover the old manifest that a lab holds between a `release` and its revision. With that
+  counted, a sample can be at two labs, or a bottle overdrawn.
+
+An assignment counts as mailed once `send` has saved it. That is just before the first mail leaves,
+even if its own lab's mail then fails.
 - **Identifiers.** One is valid exactly when its check digit matches. Changing one digit of a valid
   one, or swapping two different adjacent digits, makes it invalid. The suggested corrections are
   only tested.
 - **Mistakes.** If a row is refused, or a file can't be read to its end, no plan is made and nothing
-  is mailed. Which rows are refused, the messages, and what is read from the others are only tested.
-  That includes telling which samples share a bottle.
+  is mailed. Which rows are refused is only tested.
 - **Range rows.** One that is accepted adds one request for each sample that it matches and doesn't
   skip, in the order of the log and under the row's line number, and adds no other. One that is
-  refused adds none. Reading its cells, which includes finding the stations that a span covers, is
-  only tested. So are which rows are refused, and that the plan and manifests are those of its
-  samples written out.
+  refused adds none. Finding the stations that a span covers is only tested. So is that the plan and
+  manifests are the same as with its samples written out.
 - **Every plan.** A sample's destructive analyses are at one lab, the volumes assigned from a bottle
   add up to no more than it held, and no lab has more samples than its capacity. Each assignment
   joins a real request to a real lab that accepts its analysis. That the search meets the requests
   that it should, with or without a trade, is only tested.
-- **The rest of a bottle.** A `rest` that is met gets more than 0 mL. Unless it was mailed, that is
-  exactly what the plan's other assignments leave in its bottle, and if it was, it's the number that
-  was mailed. That numbered requests come first, for water and for room, is only tested. So is
-  refusing a mailed number that is rewritten as a different `rest`.
-- **Unmet requests.** Each request that has no lab is reported once, with its line, analysis, sample
-  and investigator. That comes before any mail, and then there is none without `--partial`. That the
-  reason given is true, and the tables that `plan` prints, are only tested.
-- **The summary.** For each investigator and analysis, the numbers asked, met, and unmet at each
-  station are those of the plan. It saves nothing, and reports success just if every request is met.
-  Telling stations apart, and turning the numbers into the table, are only tested.
+- **The rest of a bottle.** A `rest` that is met gets more than 0 mL. A new one gets exactly what
+  the plan's other assignments leave in its bottle, and a mailed one keeps its number. These are
+  only tested: that numbered requests come first, for water and for room; that a `rest` counts as
+  new until it's mailed; and that a mailed number can't be rewritten as a different `rest`.
+- **Unmet requests.** `plan` and `send` report each request that has no lab once, with its line,
+  analysis, sample and investigator. `send` does that before any mail, and then mails nothing
+  without `--partial`. That the reason given is true is only tested.
+- **The summary.** Each line's numbers asked, met, and unmet at each station are those of the plan.
+  It saves nothing, and reports success exactly when every request is met. Sorting the requests into
+  lines, by investigator and analysis, is only tested. So is telling stations apart.
 - **Mails.** A manifest's entries are exactly the requests assigned to its lab, each with its own
   sample and bottle, and the number of mL that the plan counts against that bottle. Every mail is
-  made from one lab's manifest, and is addressed to that lab alone. A `send` that begins mailing and
-  runs to its end reports a failed mailing unless the relay took every mail that was due, even if
-  the disk fails. Which labs are due one, the messages and exit codes, and turning entries into the
-  table and the attachment, are only tested.
-- **From one mailing to the next.** The step that lets a mail leave succeeds only once it has saved
-  every assignment of the plan. Saved assignments read back unchanged, a plan keeps all those in the
-  record, and `send` drops none. So until a sample is released, no later plan has a second lab
-  destroy it, however the four files are edited. That the mail waits for that step, and that the
-  same file is there for the next run and is accepted by it, through crashes, power cuts and two
-  runs at once, are only tested. A lab here is a name in labs.csv, whatever its address.
+  made from one lab's manifest, and is addressed to that lab alone. If the relay doesn't take a mail
+  that is due, `send` reports a failed mailing, even if the disk fails too. Which labs are due a
+  mail is only tested.
+- **From one mailing to the next.** Every later plan keeps a mailed assignment until it's released.
+  So no second lab is told to destroy its sample, however the four files are edited. A lab here is a
+  name in labs.csv, whatever its address. This depends on mailed.json. It's proved that `send` saves
+  the whole plan there and drops nothing, and that the assignments read back unchanged. It's only
+  tested that a mail waits for the save, and that the next run finds and accepts the file, through
+  crashes, power cuts and two runs at once.
 - **`release`** frees the named lab's assignments for the named samples, or all of that lab's if
   none is named, and no others. If the lab has nothing or lacks one of those samples, it's refused
   and frees nothing. That it otherwise goes through, given a sound record and disk, is only tested.
