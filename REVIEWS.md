@@ -68,3 +68,79 @@ README.md or NOTES.md allows each of these. I ran each, and it could hurt a user
    as if nothing was mailed, but `send` refuses to mail.
 8. **A mistyped lab under a mistyped heading is ignored.** With `Keil` in a column headed `labs`, a
    destructive analysis goes to Bergen.
+
+## 2027-01-07, a second review, at b8c6b35
+
+### What I tried
+- About 100,000 drawn cruises, most with no `rest`. I compared the 75,000 small ones with a search
+  of every arrangement. With one request to a sample, the same requests were always met. I also
+  compared the first unmet request's reason with the one that it gets without the rows below it.
+- Files with a byte-order mark, other line endings, encodings and separators, doubled content, stray
+  quotes and odd numbers. Folders reached by `.`, `..`, a link and a name that isn't UTF-8.
+- Sixteen refusals by the relay, at the recipient and at the end of the mail, and a size limit.
+  Long and foreign names, a line break in `--cruise`, and about 50 odd cells in the attachment. I
+  had no spreadsheet to open it in.
+- Killing `send` at three points in each of two mails, and then changing the labs and sending again.
+- Large cruises of other shapes. With 100 requests to a sample, or 300,000 in one lab's mail, a run
+  took 4 seconds. Planning 80,000 requests among 100 crowded labs took 7, and 60,000 among 200
+  took 34.
+
+I found one bug, which is akin to the one above. That one is still there. I saw no panic, and no
+mail that went to the wrong lab or was reported wrongly.
+
+### Bug: a request that a full lab stopped is told about what a later row took
+This needs no mailing and no `rest`. Take example/, with this labs.csv:
+
+    lab,email,capacity,analyses
+    Bergen,samples@bergen.example,3,nutrients;salinity
+    Kiel,samples@kiel.example,1,DIC
+
+Run `plan` on these requests:
+
+    investigator,sample,analysis,volume_ml,lab
+    Lindqvist,1041,DIC,500,
+    Lindqvist,1029,DIC,500,
+    Okafor,1029,nutrients,50,
+
+**The right answer** for line 3 is "there's no room at Kiel". README.md says that earlier requests
+come first and that `plan` shows why any is unmet, and TICKET.md that an unmet request's line "gives
+the reason that stopped it, such as a full lab". Okafor's later row didn't stop it: with Kiel's
+capacity at 2, Lindqvist gets the sample, and Okafor's request is the unmet one.
+
+**The program** says:
+
+    manifests: requests.csv:3: DIC on 1029 for Lindqvist is unmet: the sample goes to Bergen for another destructive analysis
+
+That's true of the finished plan, but it's a result of the request's being unmet, and not the cause.
+The chief scientist isn't told that one more place at Kiel would meet it, and `send --partial` has
+Bergen destroy the sample.
+
+Water does the same. Change lines 3 and 4 to `Lindqvist,1029,DIC,6000,` and
+`Okafor,1010,nutrients,5000,`. Line 3 is told "its bottle has only 5000 mL left", with or without a
+`rest` on that bottle, though all 10,000 mL were there in its turn. Cut to 5000, it's told "there's
+no room at Kiel". Left at 6000, it's met once Kiel's capacity is 2.
+
+### For the owner to decide
+I ran each of these. None breaks a stated rule outright, but each could hurt a user.
+1. **Two ditto marks lose a request, with no warning.** If two rows each have just `"` in a last
+   column of notes, the second row is read as part of the first one's note. That's valid CSV, and a
+   note may have several lines. But `summary` counts 2 asked of 3 typed, and `send` exits with 0.
+2. **A range row passes over a container that is spaced differently.** Asking for `60 mL HDPE` at
+   `all` stations leaves out a sample that is logged as `60mL HDPE`, and `summary` shows nobody
+   short. Spaces are ignored in stations, casts and bottles, but not here.
+3. **A mistyped `cast` heading joins bottles.** Under `cast_no`, bottle 1 of two casts is one bottle
+   if its depth and volume agree. A `rest` was 6000 mL where 10000 was right, and the manifest's
+   casts were blank.
+4. **A label that is logged twice, once with a leading zero, is two samples.** `1010` and `01010`
+   are both valid, and a spreadsheet drops such a zero. With both logged for one bottle, two labs
+   were given destructive analyses, with no warning.
+5. **The search's limit shows with three requests.** Bergen has one place and does everything. Kiel
+   does nutrients, Oslo does salinity, and both are empty. Ask for those two on 1010, and then DIC
+   on 1041: it's told "there's no room at Bergen", with no hint that naming labs would meet all
+   three. About one small drawn cruise in 700 with shared samples met other requests than the full
+   search did.
+6. **The attachment can put a `'` inside a name.** `cryovial,-80C` becomes `cryovial,'-80C`.
+   README.md tells only of one at a cell's start.
+7. **A bottles.csv that is a link to another folder is refused,** as a log on the ship's shared
+   drive might be. It exits with 2, but the message tells the user to edit package.stet, and
+   README.md doesn't mention the limit.
