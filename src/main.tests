@@ -204,6 +204,35 @@ test "a misplaced quote stops the checking, and the user is told" with scenarios
   })
 }
 
+test "two ditto marks don't swallow a request, or a sample" with scenarios {
+  with_cruise("", () => {
+    why = "a quote isn't closed on its line, and may be a ditto mark"
+    write_file(
+      "c/requests.csv",
+      """
+        investigator,sample,analysis,volume_ml,lab,notes
+        Okafor,1010,nutrients,50,,freeze
+        Okafor,1029,nutrients,50,,"
+        Okafor,1032,nutrients,50,,"
+
+        """,
+    )
+    expect_mistakes(["requests.csv:3: {why}", "requests.csv: the rest of this file wasn't checked"])
+
+    write_file(
+      "c/bottles.csv",
+      """
+        sample,notes,station,cast,bottle,depth_m,bottle_ml,container
+        1010,cloudy,7,1,1,1500,10000,HDPE
+        1029,",7,1,2,1000,10000,HDPE
+        1032,",7,1,3,500,10000,HDPE
+
+        """,
+    )
+    expect_mistakes(["bottles.csv:3: {why}", "bottles.csv: the rest of this file wasn't checked"])
+  })
+}
+
 // Logs a sample from a 1,000 mL bottle at each of these places, which are "station,cast,bottle".
 fn set_places(places: [Str]) {
   identifiers: [Str] = ["1010", "1029", "1032", "1041", "1055", "1064"]
