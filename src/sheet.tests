@@ -116,6 +116,79 @@ test "each bad row is reported once and in order, up to a stop that is announced
   expect reading_of(sheet.text) == sheet.expected
 }
 
+// Notes that are properly typed, though some come near to looking like a ditto mark.
+table Note    | typed: Str {
+  empty       | ""
+  plain       | "a"
+  comma_first | "\", a\""
+  one_quote   | "\"\"\"\""
+  two_lines   | "\"a,\n,b\""
+  ends_line   | "\" a\n\""
+  quote_first | "\"\"\"\n\""
+}
+
+table Ditto | typed: Str {
+  bare      | "\""
+  spaced    | "\"  "
+  no_break  | "\"\u{a0}"
+}
+
+// Its line has no later quote, which would close it there.
+type DittoRow = first(Ditto) | last(Note, Ditto) | alone(Ditto) | blank_but_for(Ditto)
+
+fn DittoRow.typed(self) -> Text {
+  match self {
+    :first(mark) => "{mark.typed},5,a"
+    :last(note, mark) => "{note.typed},5,{mark.typed}"
+    :alone(mark) => mark.typed
+    :blank_but_for(mark) => ",,{mark.typed}"
+  }
+}
+
+type NotedRow = noted(Note, Note) | ditto(DittoRow)
+
+const ditto_why = "a quote isn't closed on its line, and may be a ditto mark"
+
+test "every row that was typed is read, up to a ditto mark, whose own row is reported" (
+  rows: List<NotedRow>,
+) {
+  var sheet = TypedSheet { ending: each("\n", "\r\n") }
+  sheet.add_line(header)
+  for row in rows {
+    if sheet.expected.messages.is_empty() {
+      if row is :ditto(_) {
+        sheet.expected.messages = ["f.csv:{sheet.next_line()}: {ditto_why}", stopped]
+      } else {
+        sheet.expected.lines_read.push(sheet.next_line())
+      }
+    }
+
+    typed = match row {
+      :noted(left, right) => "{left.typed},5,{right.typed}"
+      :ditto(marked) => marked.typed()
+    }
+
+    sheet.add_line(typed.replace("\n", sheet.ending))
+  }
+
+  expect reading_of(sheet.text) == sheet.expected
+}
+
+test "a ditto mark in the header is a stop too" {
+  typed = each("depth,\"\n5,\"\n6,\n", "\u{feff}\",depth\n\",5\n,6\n")
+  expect reading_of(typed) == Reading { messages: ["f.csv:1: {ditto_why}", stopped] }
+}
+
+test "a ditto mark hides no mistake above it" {
+  dittos = "a,5,\"\na,5,\"\n"
+  expect mistakes_in("{header}\na,,\n{dittos}")
+    == ["f.csv:2: depth is blank", "f.csv:3: {ditto_why}", stopped]
+
+  garble = each(Garble.bare_quote, :text_after_quote, :bare_cr)
+  expect mistakes_in("{header}\n{garble.typed},5,\n{garble.typed},5,\"\n{dittos}")
+    == ["f.csv:2: {garble.why}", stopped]
+}
+
 test "a mistake in the header is a stop that is announced" (rows: List<TypedRow>) {
   (typed, message) = each(
     ("note,height,other", `f.csv: there's no column "depth"`),
