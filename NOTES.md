@@ -41,6 +41,8 @@
 - If a file has a mistake, the files after it aren't checked until it's mended.
 - A row with too few or too many cells gets that one message, with the line that it starts on, and
   none of its cells is used. If it also has a misplaced quote, the quote is reported instead.
+- A ditto mark is reported as one even if its cell is never closed, or its row is otherwise blank.
+  Any white space after it counts as a space.
 - A row with a lab's name in several ignored columns is reported for the first. A column with no
   heading is named by its position, from 1.
 - The header is the first row that isn't blank.

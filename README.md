@@ -38,6 +38,13 @@ One run reports every bad row of a file, with one limit. After a misplaced or un
 can tell where the row ends, so checking stops there, and the tool says that the rest of the file
 wasn't checked. The same goes for a CR with no LF after it, and for a missing or repeated column.
 
+Don't type `"` as a ditto mark, since it opens a quoted cell that runs on into the rows below. In
+any column, a quoted cell of several lines is a misplaced quote if, apart from spaces, it begins with
+a comma or a line break. Its row's first line is reported. Other notes of several lines are fine, and
+that is the rule's limit: a mark with text after it, such as `" again`, looks like the start of a
+note, and the rows down to a closing `"` are lost in it with no warning. A real note that begins
+with a comma or a line break has to be reworded.
+
 A sample's identifier is digits, of which the last is a Damm check digit. Labels that were made by
 another scheme, such as Luhn's, won't pass.
 

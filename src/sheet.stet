@@ -56,9 +56,39 @@ pub fn Row.quantity(self, column: Str) -> Quantity {
   fail BadRow { why: "{column} should be a number such as 12.5, not \"{cell}\"" }
 }
 
+// A ditto mark opens a quoted cell, which swallows the rows up to the next quote. Such a cell runs
+// over several lines and, apart from spaces, begins with a comma or a line break. Returns the first
+// line of the first row that has one. csv.Reader can't tell, since the cell may not end properly.
+fn find_ditto(file_text: Str) -> Size? {
+  text = file_text.trim_prefix("\u{feff}")
+  var row_start = 0, cell_start = 0, is_quoted = false
+  for at, byte in text.bytes {
+    match byte {
+      '"' if text[cell_start] != '"' => return none  // The reader stops here.
+      '"' => is_quoted = not is_quoted
+      ',' if not is_quoted => cell_start = at + 1
+      '\n' if not is_quoted => {
+        row_start = at + 1
+        cell_start = at + 1
+      }
+      '\n' => {
+        so_far = unicode.trim(text[cell_start + 1..at])
+        if so_far.is_empty() or so_far.starts_with(",") { return text[..row_start].count("\n") + 1 }
+      }
+      else => {}
+    }
+  }
+
+  none
+}
+
 // Moves to the next row that isn't blank, or returns false if there is none.
-fn next_filled_row(edit reader: csv.Reader) -> Bool {
+fn next_filled_row(edit reader: csv.Reader, ditto_line: Size?) -> Bool {
   while reader.next() {
+    if reader.line == ditto_line {
+      fail csv.ParseError { line: reader.line, kind: :unclosed_quote }
+    }
+
     if not reader.row.all(cell => cell.is_blank()) { return true }
   }
 
@@ -77,8 +107,8 @@ fn column_at(position: Int, name: Str) -> Column {
 }
 
 // An empty name may be repeated, but a name of spaces may not.
-fn read_header(edit reader: csv.Reader) -> List<Column> {
-  if not next_filled_row(edit reader) { return [] }
+fn read_header(edit reader: csv.Reader, ditto_line: Size?) -> List<Column> {
+  if not next_filled_row(edit reader, ditto_line) { return [] }
   columns = List.filled_by(reader.row.size, at => column_at(at, reader.row[at]))
   if has_repeated_name(reader.row) or has_repeated_name(columns.map(column => column.key)) {
     fail csv.ParseError { line: reader.line, kind: :duplicate_column }
@@ -113,10 +143,11 @@ pub fn each_row(
 
   var messages = List<Text>()
   stopped_early = "{file}: the rest of this file wasn't checked"
+  ditto_line = find_ditto(text)
   {
     // csv.named_reader can't go on after a row that has the wrong number of cells.
     var reader = csv.reader(text, ',')
-    columns = read_header(edit reader)
+    columns = read_header(edit reader, ditto_line)
     has_group = group.first() is some(first) and position_of(first, columns) is not none
     for column in required + if has_group { group } else { [] } {
       if position_of(column, columns) is none {
@@ -126,7 +157,7 @@ pub fn each_row(
 
     has_columns = messages.is_empty()
     if not has_columns { messages.push(stopped_early) }
-    while has_columns and next_filled_row(edit reader) {
+    while has_columns and next_filled_row(edit reader, ditto_line) {
       invariant if messages.is_empty() { use_row never failed }
 
       line = reader.line
@@ -135,7 +166,12 @@ pub fn each_row(
       }
     }
   } catch csv.ParseError(e) {
-    messages.push("{file}:{e.line}: {e.kind.message()}")
+    if ditto_line is some(line) and line <= e.line {
+      messages.push("{file}:{line}: a quote isn't closed on its line, and may be a ditto mark")
+    } else {
+      messages.push("{file}:{e.line}: {e.kind.message()}")
+    }
+
     messages.push(stopped_early)
   }
 
