@@ -371,6 +371,43 @@ test "a range row asks for the samples at its stations and depths, in its contai
   })
 }
 
+test "a range row finds its container however it's spaced, and a manifest keeps each spelling"
+    with scenarios {
+  with_cruise("", () => {
+    set_capacities(5, 1)
+    set_log([
+      "7,1,1,1500,60 mL HDPE",
+      "7,1,2,1000,60mL HDPE",
+      "8,1,1,500,60  ML hdpe",
+      "8,1,2,10,160 mL HDPE",
+    ])
+    write_file(
+      "c/requests.csv",
+      "{range_header},notes\n"
+        + "Okafor,,all,,60 mL HDPE,,nutrients,50,,\"freeze,\nthen ship\"\n"
+        + "Lindqvist,1041,,,,,DIC,500,,\"\"\"\"\n",
+    )
+    stdout = """
+      sample  analysis    mL  investigator  lab
+      1010    nutrients   50  Okafor        Bergen
+      1029    nutrients   50  Okafor        Bergen
+      1032    nutrients   50  Okafor        Bergen
+      1041    DIC        500  Lindqvist     Kiel
+
+      lab     samples  capacity
+      Bergen        3         5
+      Kiel          1         1
+
+      """
+    expect run_command("plan c") == CommandResult { stdout }
+
+    since = checkpoint()
+    expect run_command(send_command).exit_code == 0
+    body = since.outgoing_calls("MAIL b@bergen.test")[0].body
+    expect body.contains(each(",1500,60 mL HDPE,", ",1000,60mL HDPE,", ",500,60  ML hdpe,"))
+  })
+}
+
 test "exceptions and priorities go first, and an unmet request has its range's line"
     with scenarios {
   with_cruise("", () => {
