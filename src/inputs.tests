@@ -113,6 +113,16 @@ fn spelled(parts: [Part], spellings: [Spelling]) -> Text {
   typed
 }
 
+// Returns the name, and the names that are a part longer or shorter or differ in one part.
+fn names_near(parts: [Part; 3], name: [Part]) -> List<List<Part>> {
+  var others: List<List<Part>> = [parts[..1], parts[..2], parts[..3]]
+  for at in 0..name.size {
+    for part in Part.all { others.push(name[..at] + [part] + name[at + 1..]) }
+  }
+
+  others
+}
+
 test "two rows share a bottle exactly when their names have the same parts, however they're typed" (
   parts: [Part; 3],
   last: Few,
@@ -120,12 +130,7 @@ test "two rows share a bottle exactly when their names have the same parts, howe
   second: [Spelling; 3],
 ) {
   name = copy parts[..last + 1]
-  var others: List<List<Part>> = [parts[..1], parts[..2], parts[..3]]
-  for at in 0..name.size {
-    for part in Part.all { others.push(name[..at] + [part] + name[at + 1..]) }
-  }
-
-  for other in others {
+  for other in names_near(parts, name) {
     expect share_a_bottle(spelled(name, first), spelled(other, second)) == (name == other)
   }
 }
@@ -270,6 +275,26 @@ fn asked_by(rows: Str) -> Text {
   cruise.requests.by_id.values
     .map(request => "{request.line}:{cruise.samples.at(request.sample).identifier}")
     .join(" ")
+}
+
+test "a range finds a station or a container exactly when it has the same parts, however it's typed" (
+  parts: [Part; 3],
+  last: Few,
+  in_range: [Spelling; 3],
+  in_log: [Spelling; 3],
+) {
+  name = copy parts[..last + 1]
+  asked = spelled(name, in_range)
+  (columns, cells) = each(("station,container", "{asked},,"), ("container,station", "all,,{asked}"))
+  for other in names_near(parts, name) {
+    bottles = """
+      sample,{columns},bottle,depth_m,bottle_ml
+      1010,{asked},x,1,5,90
+      1029,{spelled(other, in_log)},x,2,5,90
+      """
+    cruise = read_cruise(Files { ..with_ranges("Ann,,{cells},,DIC,5,"), bottles })
+    expect cruise.requests.by_id.size() == if name == other { 2 } else { 1 }
+  }
 }
 
 test "a range skips what an earlier row has for the same investigator and analysis" {
