@@ -36,8 +36,8 @@
   its own portion, so every granted request counts against the bottle.
 - Names of labs, analyses, investigators and columns match in any case. An identifier's leading
   zeros count.
-- In a station, cast or bottle, a digit is 0 to 9, and a space is any white space, such as a
-  no-break one. Every final `.0` is ignored, so `7.0.0` is `7`.
+- In a station, cast, bottle or container, a digit is 0 to 9, and a space is any white space, such
+  as a no-break one. Every final `.0` is ignored, so `7.0.0` is `7`.
 - If a file has a mistake, the files after it aren't checked until it's mended.
 - A row with too few or too many cells gets that one message, with the line that it starts on, and
   none of its cells is used. If it also has a misplaced quote, the quote is reported instead.

@@ -91,7 +91,8 @@ Lists are separated by `;`. Spaces around items and around `..` don't count, nor
   `A7b`.
 - `depths_m` is a list such as `5; 10..200; 1000..`, with the ends included. Blank means every
   depth.
-- `container` is one container's name, in any case. Blank means any.
+- `container` is one container's name, and is compared as stations are, so `60 mL HDPE` finds
+  `60ml hdpe`. Manifests keep each sample's own spelling. Blank means any.
 - `except` lists logged samples to leave out, such as a leaked or released one.
 
 The row stands for one request for each sample that passes all four, in the order of bottles.csv. It

@@ -70,7 +70,8 @@ pub type Cruise {
 pub fn Cruise.new() -> Cruise { Cruise {} }
 
 // Stations 7, 007 and 7.0 have one key, as do St 7 and st07. Otherwise one bottle could pass for
-// two, and be drawn from twice over. 7.1, 7.01, 7.10, 71 and 7 1 each have their own.
+// two, and be drawn from twice over. 7.1, 7.01, 7.10, 71 and 7 1 each have their own. A range row
+// compares containers by this key too.
 pub fn position_key(typed: Str) -> Text {
   var key = ""
   for word in unicode.words(typed) {

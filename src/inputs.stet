@@ -2,7 +2,9 @@
 import idmap { Id }
 import smtp
 import unicode
-import ./cruise { Analysis, Bottle, Cruise, Lab, Milliliters, Request, Sample, Volume }
+import ./cruise {
+  Analysis, Bottle, Cruise, Lab, Milliliters, Request, Sample, Volume, position_key,
+}
 import ./ranges { Index, Range }
 import ./sample_id { SampleId }
 import ./sheet { BadRow, Row }
@@ -202,7 +204,7 @@ fn range_in(row: Row, cruise: Cruise, index: Index) -> Range {
   Range {
     stations: ranges.read_stations(row.text("stations"), index),
     depths: ranges.read_depths(row.optional("depths_m") else ""),
-    container: row.optional("container").map(name => unicode.name_key(name)),
+    container: row.optional("container").map(position_key),
     left_out: Set.of(ranges.items_in(excepted).map(typed => requested_sample(cruise, typed))),
   }
 }

@@ -26,7 +26,7 @@ pub data DepthSpan { top: Quantity, bottom: Quantity? }
 pub data Range {
   stations: List<Bool>,  // whether it covers each of the index's stations
   depths: List<DepthSpan>,
-  container: Text?,  // its `name_key`
+  container: Text?,  // its `position_key`
   left_out: Set<Id<Sample>>,
 }
 
@@ -115,8 +115,8 @@ pub spec fn Index.is_of(self, cruise: Cruise) -> Bool {
     entry.sample == cruise.samples.by_id.ids()[at]
       and cruise.samples.get(entry.sample) is some(sample)
       and cruise.bottles.get(sample.bottle)?.depth == entry.depth
-      and unicode.name_key(sample.container) returns _
-      and unicode.name_key(sample.container) == entry.container
+      and position_key(sample.container) returns _
+      and position_key(sample.container) == entry.container
       and @stations.position(cruise.bottles.name_of(sample.bottle).0) == entry.station
   }
 }
@@ -136,7 +136,7 @@ pub fn Index.of(cruise: Cruise) -> Index {
     sample: id,
     station: stations.position(cruise.station_of(id)) else panic("every station was added"),
     depth: cruise.bottles.at(cruise.samples.at(id).bottle).depth,
-    container: unicode.name_key(cruise.samples.at(id).container),
+    container: position_key(cruise.samples.at(id).container),
   })
 
   Index { stations, in_order, entries }
@@ -153,7 +153,7 @@ pub spec fn Index.matches(self, range: Range, cruise: Cruise, id: Id<Sample>) ->
 
   range.stations.get(station) == true
     and is_at_depth
-    and (range.container is none or range.container == unicode.name_key(sample.container))
+    and (range.container is none or range.container == position_key(sample.container))
     and not range.left_out.has(id)
 }
 
