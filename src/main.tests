@@ -262,6 +262,16 @@ test "a bottle that is spelled two ways isn't overdrawn" with scenarios {
   })
 }
 
+test "a label that is logged with and without a leading zero isn't destroyed at two labs"
+    with scenarios {
+  with_cruise("Okafor,1010,nutrients,50,\nLindqvist,01010,DIC,500,\n", () => {
+    write_file("c/bottles.csv", files_with("").bottles + "01010,7,1,1,1500,1000,60 mL HDPE\n")
+    expect_mistakes([
+      "bottles.csv:6: sample 01010 differs only in leading zeros from an earlier row's 1010",
+    ])
+  })
+}
+
 test "stations that only look alike have their own bottles" with scenarios {
   requests = ["1010", "1029", "1032", "1041", "1055", "1064"].map(id => "Okafor,{id},DIC,600,\n")
   with_cruise(requests.join(""), () => {
