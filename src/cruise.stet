@@ -43,6 +43,14 @@ pub type Cruise {
     if @samples.get(id) is some(sample) { @bottles.has(sample.bottle) }
   }
 
+  // No two identifiers differ only in leading zeros. A spreadsheet drops those, so one label could
+  // pass for two samples, and be destroyed at two labs.
+  claim every a: Id<Sample>, b: Id<Sample> {
+    if a != b and @samples.get(a) is some(one) and @samples.get(b) is some(other) {
+      one.identifier.trim_start_chars("0") != other.identifier.trim_start_chars("0")
+    }
+  }
+
   // Each is found by its own name, and by no other. Names are all that links one run to the next.
   // `returns _` lets a later proof work out the key again.
   claim every id: Id<Sample> {

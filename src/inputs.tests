@@ -192,6 +192,44 @@ test "mistakes in the bottle log" {
   ]
 }
 
+table Label  | digits: Str {
+  plain      | "1010"
+  final_zero | "10100"
+  other      | "1029"
+  only_zeros | "00"
+}
+
+data LoggedLabel { zeros: Few, label: Label, is_depth_bad: Bool }
+
+fn LoggedLabel.typed(self) -> Text { "0".repeat(@zeros) + @label.digits }
+
+test "a label's later rows are refused if their zeros differ, even if its first row is bad" (
+  rows: List<LoggedLabel>,
+) {
+  var bottles = "sample,station,bottle,depth_m,bottle_ml,container\n", expected = List<Text>()
+  for at, row in rows {
+    bottles.add("{row.typed()},7,{at},{if row.is_depth_bad { "" } else { "5" }},90,vial\n")
+    earlier = rows[..at].filter(other => other.label == row.label)
+    why = if earlier.first() is some(first) and first.zeros != row.zeros {
+      "sample {row.typed()} differs only in leading zeros from an earlier row's {first.typed()}"
+    } else if row.is_depth_bad {
+      "depth_m is blank"
+    } else if earlier.has(row) {
+      "sample {row.typed()} is listed twice"
+    } else {
+      continue
+    }
+
+    expected.push("bottles.csv:{at + 2}: {why}")
+  }
+
+  expect mistakes_in(Files { ..files_with(""), bottles }) == expected
+}
+
+// In a request, leading zeros count.
+expect mistakes_in(files_with("Ann,01010,DIC,5,\n"))
+  == ["requests.csv:2: sample 01010 isn't in bottles.csv"]
+
 test "mistakes in the requests" {
   requests = """
     Ann,1010,DIC,5,
