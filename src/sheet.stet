@@ -125,6 +125,15 @@ fn use_row(columns: [Column], cells: [Text], line: Int, read_row: fn(Row) fails 
   read_row(Row { columns, cells, line })
 }
 
+// What the reader trips on after a ditto mark is the mark's doing.
+fn line_and_fault(e: csv.ParseError, ditto_line: Size?) -> Text {
+  if ditto_line is some(line) and line <= e.line {
+    "{line}: a quote isn't closed on its line, and may be a ditto mark"
+  } else {
+    "{e.line}: {e.kind.message()}"
+  }
+}
+
 // Passes each row to `read_row`, and then fails if any had a mistake. The file may have other
 // columns besides `required`, and in any order. If it has the first column of `group`, it needs all
 // of those too. If the header has a mistake, or a row's end can't be found, the last message says
@@ -166,12 +175,7 @@ pub fn each_row(
       }
     }
   } catch csv.ParseError(e) {
-    if ditto_line is some(line) and line <= e.line {
-      messages.push("{file}:{line}: a quote isn't closed on its line, and may be a ditto mark")
-    } else {
-      messages.push("{file}:{e.line}: {e.kind.message()}")
-    }
-
+    messages.push("{file}:{line_and_fault(e, ditto_line)}")
     messages.push(stopped_early)
   }
 
