@@ -28,14 +28,16 @@
 14. Until it's mailed, a `rest` is all that its bottle has left, and takes no water or room that a
     numbered request could have had. From then on, it keeps its number.
 15. Files that have no `rest` get the plans and mails that they did before there was one.
+16. An accepted log never has two identifiers that differ only in leading zeros.
 
 ## Other rules
 - A sample is one labeled container, and several may be drawn from one bottle. A container's own
   size isn't known, so it isn't checked.
 - A sample that one lab destroys may also go to others for non-destructive analyses. Each lab gets
   its own portion, so every granted request counts against the bottle.
-- Names of labs, analyses, investigators and columns match in any case. An identifier's leading
-  zeros count.
+- Names of labs, analyses, investigators and columns match in any case.
+- In bottles.csv, an identifier's leading zeros are compared with those in its first row, even if
+  that row is bad in another cell.
 - In a station, cast, bottle or container, a digit is 0 to 9, and a space is any white space, such
   as a no-break one. Every final `.0` is ignored, so `7.0.0` is `7`.
 - If a file has a mistake, the files after it aren't checked until it's mended.

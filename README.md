@@ -46,7 +46,9 @@ note, and the rows down to a closing `"` are lost in it with no warning. A real 
 with a comma or a line break has to be reworded.
 
 A sample's identifier is digits, of which the last is a Damm check digit. Labels that were made by
-another scheme, such as Luhn's, won't pass.
+another scheme, such as Luhn's, won't pass. In bottles.csv, an identifier that differs from an earlier
+row's only in leading zeros is a mistake, since a spreadsheet may have dropped them from one copy of a
+label. Elsewhere they count, so a request for `01010` doesn't find `1010`.
 
 Samples with the same station, cast and bottle share that bottle's `bottle_ml`, and manifests spell
 it as its first row does. In comparing those three, the tool ignores:
@@ -181,8 +183,8 @@ to them all:
 An assignment counts as mailed once `send` has saved it. That is just before the first mail leaves,
 even if its own lab's mail then fails.
 - **Identifiers.** One is valid exactly when its check digit matches. Changing one digit of a valid
-  one, or swapping two different adjacent digits, makes it invalid. The suggested corrections are
-  only tested.
+  one, or swapping two different adjacent digits, makes it invalid. No two in an accepted log
+  differ only in leading zeros. The suggested corrections are only tested.
 - **Mistakes.** If a row is refused, or a file can't be read to its end, no plan is made and nothing
   is mailed. Which rows are refused is only tested.
 - **Range rows.** One that is accepted adds one request for each sample that it matches and doesn't

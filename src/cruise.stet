@@ -34,6 +34,7 @@ pub type Cruise {
   pub readonly samples: NamedIdMap<Text, Sample> = NamedIdMap.new(),
   pub readonly labs: NamedIdMap<Text, Lab> = NamedIdMap.new(),
   pub readonly requests: NamedIdMap<(Id<Sample>, Text, Text), Request> = NamedIdMap.new(),
+  spellings: Map<Text, Text> = Map(),  // each identifier as first typed, by its `label_key`
 }
   // Every request is for a sample in the log, and every sample is from a bottle in it.
   claim every id: Id<Request> {
@@ -43,12 +44,9 @@ pub type Cruise {
     if @samples.get(id) is some(sample) { @bottles.has(sample.bottle) }
   }
 
-  // No two identifiers differ only in leading zeros. A spreadsheet drops those, so one label could
-  // pass for two samples, and be destroyed at two labs.
-  claim every a: Id<Sample>, b: Id<Sample> {
-    if a != b and @samples.get(a) is some(one) and @samples.get(b) is some(other) {
-      one.identifier.trim_start_chars("0") != other.identifier.trim_start_chars("0")
-    }
+  // Every sample has its identifier's first spelling.
+  claim every id: Id<Sample> {
+    if @samples.get(id) is some(sample) { @is_first_spelling(sample.identifier) }
   }
 
   // Each is found by its own name, and by no other. Names are all that links one run to the next.
@@ -138,9 +136,29 @@ pub fn Cruise.bottle_of(self, request: Id<Request>) -> Id<Bottle> {
   @samples.at(@requests.at(request).sample).bottle
 }
 
+// A spreadsheet drops leading zeros, so identifiers with one key may be copies of one label.
+fn label_key(identifier: Str) -> Str { identifier.trim_start_chars("0") }
+
+pub spec fn Cruise.is_first_spelling(self, identifier: Str) -> Bool {
+  @spellings.get(label_key(identifier)) == identifier
+}
+
+// Returns this identifier with the leading zeros that it had when it was first passed here.
+pub fn Cruise.first_spelling(edit self, identifier: Str) -> Text {
+  @spellings.get_or_insert(label_key(identifier), identifier)
+}
+
+// Otherwise one label could pass for two samples, and be destroyed at two labs.
+pub proof fn no_identifiers_differ_only_in_zeros(cruise: Cruise, a: Id<Sample>, b: Id<Sample>) {
+  require cruise.samples.has(a), cruise.samples.has(b), a != b
+  claim cruise.samples.at(a).identifier.trim_start_chars("0")
+    != cruise.samples.at(b).identifier.trim_start_chars("0")
+}
+
 // Returns false if the identifier is taken.
 pub fn Cruise.add_sample(edit self, sample: Sample) -> Bool {
   require @bottles.has(sample.bottle)
+  proved require @is_first_spelling(sample.identifier)
 
   @samples.add(sample.identifier, sample) is not none
 }

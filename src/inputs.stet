@@ -94,6 +94,13 @@ fn volume_in(row: Row, column: Str) -> Milliliters {
 fn add_sample(edit cruise: Cruise, row: Row) {
   typed = row.text("sample")
   identifier = SampleId.of(typed) else fail BadRow { why: sample_id.complaint(typed) }
+  spelling = cruise.first_spelling(identifier)
+  if spelling != identifier {
+    fail BadRow {
+      why: "sample {identifier} differs only in leading zeros from an earlier row's {spelling}",
+    }
+  }
+
   container = row.text("container")
   logged = Bottle {
     station: row.text("station"),
