@@ -260,6 +260,52 @@ test "it's told too which logged sample it is with two digits swapped" {
   ]
 }
 
+// Returns the positions at which two texts of one size differ.
+fn differences(a: Str, b: Str) -> List<Int> {
+  List.filled_by(a.size, at => at).filter(at => a[at] != b[at])
+}
+
+type Numeral = Int where 0 <= it <= 9
+
+test "a mistyped sample or except is told every logged sample that is one slip away, and no other" (
+  numerals: [Numeral; 4],
+  is_gap: [Bool; 7],
+) {
+  typed = numerals.map(numeral => "{numeral}").join("")
+  if sample_id.is_valid(typed) { return }
+
+  log = List
+    .filled_by(1000, n => sample_id.label(n.zero_pad(3)) else panic("it's digits"))
+    .filter(id => not is_gap[(id.to_int() else panic("it's digits")) % 7])
+  changed = log.filter(id => differences(id, typed).size == 1)
+  swapped = log.filter(id => {
+    differences(id, typed) is [left, right]
+      and right == left + 1
+      and id[left] == typed[right]
+      and id[right] == typed[left]
+  })
+
+  var message = "requests.csv:2: {sample_id.complaint(typed)}"
+  for (opening, ids) in [
+    ("bottles.csv has", changed),
+    ("logged, with two digits swapped:", swapped),
+  ] {
+    leftmost_first = ids.sorted_by(id => differences(id, typed)[0])
+    if not ids.is_empty() { message.add(" ({opening} {leftmost_first.join(" ")})") }
+  }
+
+  bottles = "sample,station,bottle,depth_m,bottle_ml,container\n"
+    + log.map(id => "{id},7,1,5,90,vial\n").join("")
+  row = each("Ann,{typed},,,,,DIC,5,", "Ann,,all,,vial,{typed},DIC,5,")
+  expect mistakes_in(Files { ..with_ranges(row), bottles }) == [message]
+}
+
+test "what isn't made of digits has no swaps" {
+  typed = each("1é92", "é", "109 2")
+  [message] = mistakes_in(files_with("Ann,{typed},DIC,5,\n")) else panic("there's one mistake")
+  expect message == "requests.csv:2: {sample_id.complaint(typed)}"
+}
+
 // What a cell of requests.csv may hold, outside the columns that every request needs.
 table Remark  | typed: Str             | lab: Str? {
   blank       | ""                     | none
