@@ -50,6 +50,10 @@ another scheme, such as Luhn's, won't pass. In bottles.csv, an identifier that d
 row's only in leading zeros is a mistake, since a spreadsheet may have dropped them from one copy of a
 label. Elsewhere they count, so a request for `01010` doesn't find `1010`.
 
+For a mistyped `sample` or `except` in requests.csv, the message lists the one-digit corrections and
+says which are logged. It then names any logged sample that swapping two adjacent digits would give,
+leftmost swap first. Any of them may be the one that was meant, so look at the label.
+
 Samples with the same station, cast and bottle share that bottle's `bottle_ml`, and manifests spell
 it as its first row does. In comparing those three, the tool ignores:
 - case

@@ -129,9 +129,17 @@ fn requested_sample(cruise: Cruise, typed: Str) -> Id<Sample> {
       else fail BadRow { why: "sample {typed} isn't in bottles.csv" }
   }
 
-  logged = sample_id.corrections(typed).filter(id => cruise.samples.find(id) is not none)
-  hint = if logged.is_empty() { "" } else { " (bottles.csv has {logged.join(" ")})" }
-  fail BadRow { why: sample_id.complaint(typed) + hint }
+  fail BadRow {
+    why: sample_id.complaint(typed)
+      + hint("bottles.csv has", sample_id.corrections(typed), cruise)
+      + hint("logged, with two digits swapped:", sample_id.swaps(typed), cruise),
+  }
+}
+
+// Names those of the candidates that are logged, or is empty if none is.
+fn hint(opening: Str, candidates: [SampleId], cruise: Cruise) -> Text {
+  logged = candidates.filter(id => cruise.samples.find(id) is not none)
+  if logged.is_empty() { "" } else { " ({opening} {logged.join(" ")})" }
 }
 
 fn requested_lab(cruise: Cruise, row: Row) -> Id<Lab>? {

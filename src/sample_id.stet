@@ -76,6 +76,19 @@ pub fn corrections(typed: Str) -> List<SampleId> {
   found
 }
 
+// Returns every valid identifier that swapping two adjacent digits gives, from left to right.
+pub fn swaps(typed: Str) -> List<SampleId> {
+  if not typed.bytes.all(byte => byte.is_digit()) { return [] }
+
+  var found = List<SampleId>()
+  for at in 1..typed.size {
+    candidate = "{typed[..at - 1]}{Char(typed[at])}{Char(typed[at - 1])}{typed[at + 1..]}"
+    if is_valid(candidate) { found.push(candidate) }
+  }
+
+  found
+}
+
 // Says what is wrong with an identifier that isn't valid, and how to correct it.
 pub fn complaint(typed: Str) -> Text {
   fault = if typed.size >= 2 and typed.bytes.all(byte => byte.is_digit()) {
