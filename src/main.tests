@@ -658,6 +658,60 @@ test "an unmet request's share is part of the rest, and it keeps its reason afte
   })
 }
 
+// Expects `plan` to show these assignments, in a line each, and to report one request as unmet.
+fn expect_one_unmet(assigned: [Str], line: Str) {
+  shown = run_command("plan c")
+  rows = shown.stdout.cut_text("\n\n").0.lines().map(row => row.words().list().join(" "))
+  expect rows[1..].join("; ") == assigned.join("; ")
+  expect shown.exit_code == 3 and shown.stderr == "manifests: requests.csv:{line}\n"
+}
+
+test "a request that a full lab stopped isn't blamed on a later row's sample or water"
+    with scenarios {
+  (later, assigned) = each(
+    ("Okafor,1029,nutrients,50,", "1029 nutrients 50 Okafor Bergen"),
+    ("Okafor,1010,nutrients,9600,", "1010 nutrients 9600 Okafor Bergen"),
+  )
+  with_carboys("Lindqvist,1041,DIC,500,\nLindqvist,1029,DIC,500,\n{later}\n", () => {
+    set_carboy_labs(3, 1)
+    expect_one_unmet(
+      ["1041 DIC 500 Lindqvist Kiel", assigned],
+      "3: DIC on 1029 for Lindqvist is unmet: there's no room at Kiel",
+    )
+  })
+}
+
+test "nor on a new rest, when a mailed rest has filled the lab" with scenarios {
+  mailed = "Tanaka,1064,eDNA,rest,\n"
+  with_carboys(mailed, () => {
+    set_carboy_labs(1, 2)
+    expect run_command(send_command).exit_code == 0
+    set_requests(mailed + "Okafor,1010,nutrients,50,\nLindqvist,1029,DIC,rest,\n")
+    expect_one_unmet(
+      ["1064 eDNA 12000 Tanaka Bergen", "1029 DIC 10000 Lindqvist Kiel"],
+      "3: nutrients on 1010 for Okafor is unmet: there's no room at Bergen",
+    )
+  })
+}
+
+fn mailed_rest_of(sample: Str) -> Text {
+  "a `rest` was mailed for {sample} at Bergen, so use `release` if the lab agrees"
+}
+
+test "beside a mailed rest, a request of any size is told what is really left, and why"
+    with scenarios {
+  mailed = "Okafor,1010,nutrients,50,\n" + rest_request
+  with_carboys(mailed, () => {
+    expect run_command(send_command).exit_code == 0
+    set_requests("Lindqvist,1029,DIC,{each("9960", "9950", "rest")},\n{mailed}")
+    why = "its bottle has only 0 mL left; {mailed_rest_of("1032")}"
+    expect_one_unmet(
+      ["1010 nutrients 50 Okafor Bergen", "1032 eDNA 9950 Reyes Bergen"],
+      "2: DIC on 1029 for Lindqvist is unmet: {why}",
+    )
+  })
+}
+
 test "a rest is unmet if nothing is left" with scenarios {
   with_carboys("Reyes,1055,eDNA,rest,\nLindqvist,1041,DIC,5000,\n", () => {
     stdout = """
