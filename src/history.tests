@@ -5,7 +5,7 @@ import server/scenarios {
   CommandResult, OutgoingCall, checkpoint, power_loss, read_file, run_command, set_peer,
 }
 import ./model {
-  Edit, Lab, Portion, Request, Sample, Sheets, Task, destroyers_of, samples_at, yes_or_no,
+  Edit, Lab, Portion, Request, Sample, Sheets, Task, Wish, destroyers_of, samples_at, yes_or_no,
 }
 
 // Returns the words on each line of the first table in this text that has these headings.
@@ -16,7 +16,12 @@ fn table_in(text: Str, headings: Str) -> List<List<Text>> {
   rest[..rest.find_where(words => words.is_empty()) else rest.size]
 }
 
-// Returns what is true of the tasks that stands in this request's way, in the tool's words.
+fn no_room_at(sheets: Sheets, labs: [Lab]) -> Text {
+  "there's no room at {labs.map(lab => sheets.spelling(lab.name)).join(" or ")}"
+}
+
+// Returns what is true of the tasks that stands in this request's way, in the tool's words. The one
+// to report is first.
 fn true_reasons(sheets: Sheets, request: Request, tasks: [Task]) -> List<Text> {
   sample = request.wish.sample
   labs = sheets.listed_labs().filter(lab => sheets.may_go_to(request, lab))
@@ -29,13 +34,6 @@ fn true_reasons(sheets: Sheets, request: Request, tasks: [Task]) -> List<Text> {
   left = sheets.water_left(sample, tasks)
   if left < (request.portion else 1) { reasons.push("its bottle has only {left * 100} mL left") }
 
-  if labs.all(lab => {
-    held = samples_at(lab, tasks)
-    not held.has(sample) and held.size == sheets.labs[Int(lab)].capacity
-  }) {
-    reasons.push("there's no room at {labs.map(lab => sheets.spelling(lab.name)).join(" or ")}")
-  }
-
   for destroyer in destroyers_of(sample, tasks) {
     if sheets.destructive.has(request.wish.analysis) and not labs.has(destroyer) {
       name = sheets.spelling(destroyer.name)
@@ -43,19 +41,47 @@ fn true_reasons(sheets: Sheets, request: Request, tasks: [Task]) -> List<Text> {
     }
   }
 
+  if labs.all(lab => {
+    held = samples_at(lab, tasks)
+    not held.has(sample) and held.size == sheets.labs[Int(lab)].capacity
+  }) {
+    reasons.push(no_room_at(sheets, labs))
+  }
+
   reasons
 }
 
-// The rests that are planned after a request don't count, unless nothing else is in its way.
-fn fair_reasons(sheets: Sheets, request: Request, tasks: [Task]) -> List<Text> {
-  above = sheets.requests[..sheets.requests.find(request) else panic("it's requested")]
-  earlier = tasks.filter(task => {
-    not sheets.asks_for_rest(task.wish)
-      or (request.portion is none and above.any(other => other.wish == task.wish))
+// Requests are planned in the order of this.
+fn turn_of(sheets: Sheets, wish: Wish) -> (Bool, Int) {
+  row = sheets.requests.find_where(request => request.wish == wish) else panic("it's requested")
+  (sheets.asks_for_rest(wish), row)
+}
+
+// Only what is mailed counts, and what is met and was planned earlier.
+fn reason_in_turn(sheets: Sheets, request: Request, tasks: [Task], mailed: [Task]) -> Text {
+  wish = request.wish
+  earlier =
+    tasks.filter(task => mailed.has(task) or turn_of(sheets, task.wish) < turn_of(sheets, wish))
+  reason = true_reasons(sheets, request, earlier).first() else {
+    // A later request has moved the samples that filled the labs. planner.tests checks that they
+    // were full.
+    expect earlier.size < tasks.size
+    destroyers = destroyers_of(wish.sample, earlier)
+    is_tied = sheets.destructive.has(wish.analysis) and not destroyers.is_empty()
+    labs = sheets.listed_labs().filter(lab => sheets.may_go_to(request, lab))
+    return no_room_at(sheets, if is_tied { destroyers.keys() } else { labs })
+  }
+
+  rests = tasks.filter(task => {
+    mailed.has(task)
+      and sheets.asks_for_rest(task.wish)
+      and sheets.sources[Int(task.wish.sample)] == sheets.sources[Int(wish.sample)]
   })
 
-  reasons = true_reasons(sheets, request, earlier)
-  if reasons.is_empty() { true_reasons(sheets, request, tasks) } else { reasons }
+  if rests.is_empty() or not reason.starts_with("its bottle") { return reason }
+  held = rests.map(task => "{task.wish.sample.identifier} at {sheets.spelling(task.lab.name)}")
+  named = Set.of(held).keys().join(" and ")
+  "{reason}; a `rest` was mailed for {named}, so use `release` if the lab agrees"
 }
 
 // Each rest that wasn't mailed has to be all that the other tasks leave, and is in no numbered
@@ -72,7 +98,7 @@ fn expect_rests(sheets: Sheets, tasks: [Task], mailed: [Task], unmet: [Request])
 }
 
 // Returns the tasks that `plan` has shown. They have to keep the rules, and each request has to be
-// either among them once, or reported once with a true reason.
+// either among them once, or reported once with the reason of its own turn.
 pub fn tasks_shown(sheets: Sheets, shown: CommandResult, mailed: [Task] = []) -> List<Task> {
   var rows = table_in(shown.stdout, "sample analysis mL investigator lab")
   var tasks = List<Task>(), unmet = List<(Request, Text)>()
@@ -105,7 +131,7 @@ pub fn tasks_shown(sheets: Sheets, shown: CommandResult, mailed: [Task] = []) ->
   complaints = shown.stderr.lines()
   expect complaints.size == unmet.size
   for at, (request, opening) in unmet {
-    expect fair_reasons(sheets, request, tasks).map(why => opening + why).has(complaints[at])
+    expect complaints[at] == opening + reason_in_turn(sheets, request, tasks, mailed)
   }
 
   expect shown.exit_code == if unmet.is_empty() { 0 } else { 3 }

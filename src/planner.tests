@@ -15,7 +15,9 @@ fn lab_names(plan: Plan) -> List<Text> {
 fn planned(requests: Str, labs: Str = usual_labs, mailed: [(Int, Int)] = []) -> Plan {
   var plan = Plan.new(inputs.read_cruise(files_with(requests, labs)))
   for (request, lab) in mailed {
-    plan.assign(plan.cruise.requests.by_id.id_at(request), plan.cruise.labs.by_id.id_at(lab))
+    id = plan.cruise.requests.by_id.id_at(request)
+    :exactly(settled) = plan.cruise.requests.at(id).volume else panic("it gives a number")
+    plan.assign(id, plan.cruise.labs.by_id.id_at(lab), settled)
   }
 
   complete(edit plan)
@@ -346,6 +348,74 @@ test "a rest takes all that is left, and nothing that a numbered request could h
       left = 10 - drawn.sum(((wish, _)) => wish.hundreds)
       expect takers == 1
       expect quantity_text(plan.volume(plan.cruise.requests.by_id.id_at(at))) == "{left}00"
+    }
+  }
+}
+
+// Returns the reason for the unmet request at this position.
+fn reason_at(plan: Plan, position: Int) -> Text {
+  line = report.unmet(plan)[lab_names(plan)[..position].count(name => name == "-")]
+  line.split_text(" is unmet: ")[1]
+}
+
+test "an unmet request has the reason that it would have if nothing were planned after it" (
+  seed: u64,
+  even_labs: [SmallLab; 3],
+  even_wishes: [Wish; 8],
+) {
+  var rng = random.stream(seed, each(0..5))
+  (labs, wishes) = if rng.chance(0.5) {
+    crowded_cruise(edit rng)
+  } else {
+    (copy even_labs[..], copy even_wishes[..])
+  }
+
+  // The last rows are the ones that were mailed.
+  cut = 8 - rng.below(3)
+  mailed = met_wishes(labs, wishes[cut..], []).map(((at, lab)) => (cut + at, lab))
+  positions = List.filled_by(8, at => at)
+  rests = positions[..cut].filter(_ => rng.chance(0.2))
+  plan = generated_plan(labs, wishes, mailed, rests)
+  chosen = lab_names(plan)
+
+  for at in positions.filter(at => chosen[at] == "-") {
+    kept = positions.filter(other => {
+      mailed.any(pair => pair.0 == other) or (rests.has(other), other) <= (rests.has(at), at)
+    })
+
+    alone = generated_plan(
+      labs,
+      kept.map(other => wishes[other]),
+      mailed.filter_map(((other, lab)) => (try kept.find(other), lab)),
+      rests.filter_map(other => kept.find(other)),
+    )
+
+    // A request that was passed over may get a place that another frees, and then the plans differ.
+    if lab_names(alone).map(name => name == "-") != kept.map(other => chosen[other] == "-") {
+      continue
+    }
+
+    // The sample's earlier destructive analysis may have been moved since.
+    var expected = reason_at(alone, kept.find(at) else panic("it's kept"))
+    if expected.starts_with("the sample goes to") {
+      destroyer = kept.first_where(other => {
+        wishes[other].sample == wishes[at].sample
+          and wishes[other].kind is :nutrients | :dic
+          and chosen[other] != "-"
+      })
+
+      lab = chosen[destroyer else panic("it's destroyed")].to_int() else panic("it's a lab")
+      expected = if labs[lab].does(wishes[at].kind) and (wishes[at].only_lab else lab) == lab {
+        "there's no room at {lab}"
+      } else {
+        "the sample goes to {lab} for another destructive analysis"
+      }
+    }
+
+    expect reason_at(plan, at) == expected
+    for name in (expected.strip_prefix("there's no room at ") else continue).split_text(" or ") {
+      lab = alone.cruise.find_lab(name) else panic("it's a lab")
+      expect alone.sample_count(lab) == alone.cruise.labs.at(lab).capacity
     }
   }
 }
