@@ -1,10 +1,7 @@
 # Notes
 
 ## Open questions
-- The ticket for `rest` doesn't say what happens once one has been mailed. Its lab may have taken the
-  water already, so by rule 3 it keeps the number that was mailed, and a numbered request that is
-  added later finds none left. Nor does it grow if water is freed. `release` has it worked out
-  afresh. Should a lab instead be sent a revision when its `rest` could grow?
+None.
 
 ## Rules that must always hold
 1. An identifier is accepted exactly when its check digit matches. Changing one digit, or swapping
@@ -29,6 +26,7 @@
     numbered request could have had. From then on, it keeps its number.
 15. Files that have no `rest` get the plans and mails that they did before there was one.
 16. An accepted log never has two identifiers that differ only in leading zeros.
+17. An unmet request is never blamed on one that is planned after it and hasn't been mailed.
 
 ## Other rules
 - A sample is one labeled container, and several may be drawn from one bottle. A container's own
@@ -68,9 +66,11 @@
 - Of several `rest` requests for one bottle, the first that has a lab gets it all.
 - Samples are moved and traded to make room for a `rest`, as for any request. If that opens a place
   for a numbered request that was unmet, it gets the place and its water first.
-- An unmet request's reason leaves out the `rest` requests that are planned after it, even mailed
-  ones, unless they're all that stands in its way. So a numbered request that is too large is told
-  what the other numbered ones leave.
+- For an unmet request's reason, an earlier request that is met counts even if it was passed over at
+  first, and met only when a place was freed. A lab that destroys the sample is named as in the
+  finished plan, and if that lab could do the request too, the reason is that it had no room.
+- A shortage names every mailed `rest` of its bottle, with its lab. A mailed request counts as a
+  `rest` if requests.csv says `rest` today.
 - A mailed `rest` may be rewritten as its number. A mailed number may be rewritten as `rest` only if
   it's just what the bottle's numbered requests leave.
 - A request gets its whole volume or nothing. Volumes and depths have up to six decimal places.

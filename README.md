@@ -39,16 +39,16 @@ can tell where the row ends, so checking stops there, and the tool says that the
 wasn't checked. The same goes for a CR with no LF after it, and for a missing or repeated column.
 
 Don't type `"` as a ditto mark, since it opens a quoted cell that runs on into the rows below. In
-any column, a quoted cell of several lines is a misplaced quote if, apart from spaces, it begins with
-a comma or a line break. Its row's first line is reported. Other notes of several lines are fine, and
-that is the rule's limit: a mark with text after it, such as `" again`, looks like the start of a
-note, and the rows down to a closing `"` are lost in it with no warning. A real note that begins
-with a comma or a line break has to be reworded.
+any column, a quoted cell of several lines is a misplaced quote if, apart from spaces, it begins
+with a comma or a line break. Its row's first line is reported. Other notes of several lines are
+fine, and that is the rule's limit: a mark with text after it, such as `" again`, looks like the
+start of a note, and the rows down to a closing `"` are lost in it with no warning. A real note that
+begins with a comma or a line break has to be reworded.
 
 A sample's identifier is digits, of which the last is a Damm check digit. Labels that were made by
-another scheme, such as Luhn's, won't pass. In bottles.csv, an identifier that differs from an earlier
-row's only in leading zeros is a mistake, since a spreadsheet may have dropped them from one copy of a
-label. Elsewhere they count, so a request for `01010` doesn't find `1010`.
+another scheme, such as Luhn's, won't pass. In bottles.csv, an identifier that differs from an
+earlier row's only in leading zeros is a mistake, since a spreadsheet may have dropped them from one
+copy of a label. Elsewhere they count, so a request for `01010` doesn't find `1010`.
 
 For a mistyped `sample` or `except` in requests.csv, the message lists the one-digit corrections and
 says which are logged. It then names any logged sample that swapping two adjacent digits would give,
@@ -78,6 +78,11 @@ met, and a request that was mailed or names its lab never moves.
 The search goes no further. It follows one chain of labs, and doesn't divide another sample's
 requests between labs, or take a sample out of two labs at once. So when samples have several
 requests each, it can still miss an arrangement that would meet more of them. Naming labs steers it.
+
+An unmet request's reason, and its figure for water, describe its own turn. That counts everything
+mailed, wherever its row is, and the met requests that were planned before it. So the finished plan
+may leave less water than the reason says, or have a place at a lab that was full. If water and room
+were both lacking, water is the reason.
 
 ## Asking for a range
 
@@ -132,8 +137,8 @@ room that the others leave. An unmet request takes no water, so its share is par
 nothing is left, the `rest` is unmet.
 
 Once it's mailed, a `rest` keeps its number, since the lab may have taken the water. A request that
-you add for that bottle is then unmet, and water that you free isn't added to it. To have it worked
-out again, `release` its sample.
+you add for that bottle is then unmet, with a reason that names the `rest`'s sample, and water that
+you free isn't added to it. To have it worked out again, `release` its sample.
 
 ## The summary
 
@@ -193,8 +198,9 @@ even if its own lab's mail then fails.
   is mailed. Which rows are refused is only tested.
 - **Range rows.** One that is accepted adds one request for each sample that it matches and doesn't
   skip, in the order of the log and under the row's line number, and adds no other. One that is
-  refused adds none. Finding the stations that a span covers is only tested. So is that the plan and
-  manifests are the same as with its samples written out.
+  refused adds none. Finding the stations that a span covers, and telling which containers are the
+  same, are only tested. So is that the plan and manifests are the same as with its samples written
+  out.
 - **Every plan.** A sample's destructive analyses are at one lab, the volumes assigned from a bottle
   add up to no more than it held, and no lab has more samples than its capacity. Each assignment
   joins a real request to a real lab that accepts its analysis. That the search meets the requests
@@ -205,7 +211,7 @@ even if its own lab's mail then fails.
   new until it's mailed; and that a mailed number can't be rewritten as a different `rest`.
 - **Unmet requests.** `plan` and `send` report each request that has no lab once, with its line,
   analysis, sample and investigator. `send` does that before any mail, and then mails nothing
-  without `--partial`. That the reason given is true is only tested.
+  without `--partial`. That the reason given is true of the request's own turn is only tested.
 - **The summary.** Each line's numbers asked, met, and unmet at each station are those of the plan.
   It saves nothing, and reports success exactly when every request is met. Sorting the requests into
   lines, by investigator and analysis, is only tested. So is telling stations apart.
@@ -231,10 +237,11 @@ proofs don't rule out such a stop.
 
 Besides the examples, tests draw histories of edits, sends, failed mails, releases and power cuts on
 a small cruise, and compare the plans, summaries, refusals, mails and exit codes with a model of the
-rules. Others draw spellings of bottles, labs' names in ignored columns, names that are nearly
-dates, range rows, which are compared with their samples written out, and crowded cruises, in which
-every trade is tried for each unmet request. The histories, the range rows and some crowded cruises
-have `rest` requests too.
+rules. Others draw sheets with notes and ditto marks, spellings of bottles and containers, mistyped
+identifiers, labs' names in ignored columns, names that are nearly dates, range rows, which are
+compared with their samples written out, and crowded cruises. In those, every trade is tried for
+each unmet request, and its reason is compared with a plan that has no later requests. The
+histories, the range rows and some crowded cruises have `rest` requests too.
 
 A script mails a cruise of 60,000 samples and 120,000 requests to 40 labs, which takes a few seconds
 each time, and checks what arrives. A second trades as many samples among 40 full labs. A third logs

@@ -635,7 +635,7 @@ test "in a range row, each sample gets the rest of its own bottle" with scenario
   })
 }
 
-test "an unmet request's share is part of the rest, and it keeps its reason after a mailing"
+test "an unmet request's share is part of the rest, which is in its way once that is mailed"
     with scenarios {
   with_carboys("Lindqvist,1029,DIC,500,\nLindqvist,1041,DIC,500,\nReyes,1055,eDNA,rest,\n", () => {
     set_carboy_labs(5, 1)
@@ -654,7 +654,8 @@ test "an unmet request's share is part of the rest, and it keeps its reason afte
     expect run_command("plan c") == CommandResult { exit_code: 3, stdout, stderr }
 
     expect run_command("{send_command} --partial").exit_code == 0
-    expect run_command("plan c") == CommandResult { exit_code: 3, stdout, stderr }
+    no_water = stderr.replace(why, "its bottle has only 0 mL left; {mailed_rest_of("1055")}")
+    expect run_command("plan c") == CommandResult { exit_code: 3, stdout, stderr: no_water }
   })
 }
 
@@ -773,7 +774,7 @@ test "a mailed rest keeps its water from a numbered request, until it's released
   with_carboys(numbered_requests + rest_request, () => {
     expect run_command(send_command).exit_code == 0
     set_requests(numbered_requests + rest_request + "Tanaka,1029,DIC,100,\n")
-    why = "its bottle has only 0 mL left"
+    why = "its bottle has only 0 mL left; {mailed_rest_of("1032")}"
     stderr = "manifests: requests.csv:5: DIC on 1029 for Tanaka is unmet: {why}\n"
     expect run_command("plan c") == CommandResult { exit_code: 3, stdout: plan_with_rest, stderr }
     expect run_command("{send_command} --partial").stdout == "no lab needs a new manifest\n"
@@ -796,6 +797,28 @@ test "a mailed rest neither grows nor shrinks with its bottle" with scenarios {
       "mailed.json: eDNA on 1032 for Reyes is promised to Bergen, but its bottle no longer holds enough",
       "undo those edits, or use `release` once the lab has agreed to leave a sample alone",
     ])
+  })
+}
+
+test "a shortage names each mailed rest of its own bottle, and no other" with scenarios {
+  first = rest_request + "Reyes,1064,eDNA,rest,\n"
+  second = "Lindqvist,1029,DIC,rest,\n"
+  with_carboys(first, () => {
+    expect run_command(send_command).exit_code == 0
+    write_file("c/bottles.csv", carboy_log.replace("10000", "11000"))
+    set_requests(first + second)
+    expect run_command(send_command).exit_code == 0
+
+    set_requests(first + second + "Okafor,1010,nutrients,50,\n")
+    why = "its bottle has only 0 mL left; a `rest` was mailed for 1032 at Bergen and 1029 at Kiel"
+    expect_one_unmet(
+      [
+        "1032 eDNA 10000 Reyes Bergen",
+        "1064 eDNA 12000 Reyes Bergen",
+        "1029 DIC 1000 Lindqvist Kiel",
+      ],
+      "5: nutrients on 1010 for Okafor is unmet: {why}, so use `release` if the lab agrees",
+    )
   })
 }
 

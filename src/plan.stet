@@ -8,6 +8,7 @@ pub type Plan {
   pub readonly cruise: Cruise,
   pub readonly assignments: Map<Id<Request>, Id<Lab>> = Map(),
   pub readonly rests: Map<Id<Request>, Quantity> = Map(),  // what each assigned `rest` comes to
+  pub readonly mailed: Set<Id<Request>> = Set(),  // the assignments that an earlier plan settled
 
   // These follow from the assignments, and are kept so that `assign` needn't search.
   drawn: Map<Id<Bottle>, Quantity> = Map(),
@@ -141,7 +142,8 @@ pub fn Plan.refusal(
   none
 }
 
-// A `rest` takes all that its bottle has left, unless its volume was `settled` by an earlier plan.
+// `settled` is the request's volume, if it has been mailed. Any other `rest` takes all that its
+// bottle has left.
 pub fn Plan.assign(edit self, request: Id<Request>, lab: Id<Lab>, settled: Quantity? = none) {
   claim if fails { identical(self, old self) }
   claim if succeeds {
@@ -171,6 +173,7 @@ pub fn Plan.assign(edit self, request: Id<Request>, lab: Id<Lab>, settled: Quant
   asked = @cruise.requests.at(request)
   volume = @volume_wanted(asked, settled)
   @assignments[request] = lab
+  if settled is not none { @mailed.add(request) }
   if asked.volume is :rest { @rests[request] = volume }
   @drawn.get_or_insert(@cruise.samples.at(asked.sample).bottle, 0) += volume
   @shipments.get_or_insert(lab, Set()).add(asked.sample)

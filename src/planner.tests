@@ -358,6 +358,24 @@ fn reason_at(plan: Plan, position: Int) -> Text {
   line.split_text(" is unmet: ")[1]
 }
 
+// Q holds 1010 and 1032 in the first rest's turn. The second moves 1010 to P, and takes the water.
+test "a lab that was full in a request's turn is its reason, though a later one frees a place" {
+  labs = "P,p@p.test,1,salinity;nutrients;DIC\nQ,q@q.test,2,DIC;salinity;optics\nR,r@r.test,2,nutrients\n"
+  requests = """
+    A,1029,optics,rest,
+    A,1041,nutrients,5,
+    A,1010,salinity,600,
+    A,1010,nutrients,5,
+    A,1010,DIC,rest,
+    A,1032,nutrients,5,
+    A,1032,optics,600,
+    A,1029,nutrients,5,
+    """
+  plan = planned(requests, labs)
+  expect lab_names(plan).join(" ") == "- R P P P R Q -"
+  expect reason_at(plan, 0) == "there's no room at Q"
+}
+
 test "an unmet request has the reason that it would have if nothing were planned after it" (
   seed: u64,
   even_labs: [SmallLab; 3],

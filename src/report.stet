@@ -1,9 +1,9 @@
 // Describes a plan for the chief scientist.
 import idmap { Id }
 import unicode
-import ./cruise { Request }
+import ./cruise { Bottle, Request }
 import ./plan { Plan }
-import ./sheet { quantity_text }
+import ./sheet { Quantity, quantity_text }
 
 // Returns a table of the assignments, in the order of the requests, and one of each lab's load.
 pub fn tables(plan: Plan) -> Text {
@@ -52,64 +52,81 @@ pub fn unmet(plan: Plan) -> List<Text> {
     request = plan.cruise.requests.at(id)
     sample = plan.cruise.samples.at(request.sample).identifier
     wish = "{request.analysis.name} on {sample} for {request.investigator}"
-    why = why_unmet(plan, id, reasons_in_turn(plan))
+    why = reasons_in_turn(plan)[id]
     result[at] == "requests.csv:{request.line}: {wish} is unmet: {why}"
   }
 
-  in_turn = reasons_in_turn(plan)
+  reasons = reasons_in_turn(plan)
   plan.cruise.requests.by_id.ids().filter(id => not plan.assignments.has(id)).map(id => {
     request = plan.cruise.requests.at(id)
     sample = plan.cruise.samples.at(request.sample).identifier
     wish = "{request.analysis.name} on {sample} for {request.investigator}"
-    "requests.csv:{request.line}: {wish} is unmet: {why_unmet(plan, id, in_turn)}"
+    "requests.csv:{request.line}: {wish} is unmet: {reasons[id]}"
   })
 }
 
-// A `rest` empties its bottle and may destroy its sample, which would hide what stopped the
-// requests before it. So this builds the plan again in the order of their turns, and looks at each
-// in its own.
+// Later requests take water, room and samples, which would hide what stopped an earlier one. So
+// this builds the plan again, from what is mailed and then in the order of the requests' turns, and
+// looks at each unmet one in its own.
 fn reasons_in_turn(plan: Plan) -> Map<Id<Request>, Text> {
   requests = plan.cruise.requests
   var reasons = Map<Id<Request>, Text>()
-  if plan.rests.is_empty() or plan.assignments.size == requests.by_id.size() { return reasons }
+  if plan.assignments.size == requests.by_id.size() { return reasons }
 
   var so_far = Plan.new(plan.cruise)
-  for id, lab in plan.assignments {
-    if plan.rests.has(id) { continue }
-    so_far.assign(id, lab) catch _ { panic("part of a plan keeps to the rules") }
+  for id in plan.mailed {
+    so_far.assign(id, plan.assignments[id], settled: plan.volume(id)) catch _ {
+      panic("part of a plan keeps to the rules")
+    }
   }
 
+  rests = mailed_rests(plan)
   for id in requests.by_id.ids().sorted_by(id => requests.at(id).volume is :rest) {
-    if plan.rests.get(id) is some(settled) {
-      so_far.assign(id, plan.assignments[id], settled) catch _ {
-        panic("part of a plan keeps to the rules")
-      }
-    } else if not plan.assignments.has(id) and obstacle(so_far, id) is some(why) {
-      reasons[id] = why
+    if plan.mailed.has(id) { continue }
+    if plan.assignments.get(id) is some(lab) {
+      so_far.assign(id, lab) catch _ { panic("part of a plan keeps to the rules") }
+    } else {
+      reasons[id] = obstacle(so_far, id, rests.get(plan.cruise.bottle_of(id)) else [])
     }
   }
 
   reasons
 }
 
-// A request with no reason in its own turn was stopped by a later `rest`, such as a mailed one.
-fn why_unmet(plan: Plan, id: Id<Request>, in_turn: Map<Id<Request>, Text>) -> Text {
-  if in_turn.get(id) is some(why) { return why }
-  obstacle(plan, id) else panic("a completed plan leaves out only what it refuses")
+// Returns the sample and the lab of each bottle's mailed `rest` requests.
+fn mailed_rests(plan: Plan) -> Map<Id<Bottle>, List<Text>> {
+  cruise = plan.cruise
+  var rests = Map<Id<Bottle>, List<Text>>()
+  for id in cruise.requests.by_id.ids().filter(id => plan.rests.has(id) and plan.mailed.has(id)) {
+    sample = cruise.samples.at(cruise.requests.at(id).sample)
+    lab = cruise.labs.at(plan.assignments[id])
+    rests.get_or_insert(sample.bottle, []).push_unique("{sample.identifier} at {lab.name}")
+  }
+
+  rests
 }
 
-// Returns why no lab can be given this request, or none if one can.
-fn obstacle(plan: Plan, id: Id<Request>) -> Text? {
+fn shortage(left: Quantity, rests: [Text]) -> Text {
+  why = "its bottle has only {quantity_text(left)} mL left"
+  if rests.is_empty() { return why }
+  "{why}; a `rest` was mailed for {rests.join(" and ")}, so use `release` if the lab agrees"
+}
+
+// Returns why a request was left unmet, given the plan up to its turn and its bottle's mailed
+// rests.
+fn obstacle(plan: Plan, id: Id<Request>, rests: [Text]) -> Text {
   labs = plan.cruise.labs
   var full = List<Text>(), destroyer: Text? = none
   for lab in labs.by_id.ids() {
     match plan.refusal(id, lab) {
-      none => return none
       some(:already_assigned) => panic("only unmet requests are explained")
       some(:not_accepted) => {}
-      some(:too_little_water(left)) => return "its bottle has only {quantity_text(left)} mL left"
+      some(:too_little_water(left)) => return shortage(left, rests)
       some(:destroyed_at(other)) => destroyer = labs.at(other).name
-      some(:no_room) => full.push(labs.at(lab).name)
+
+      // The earlier requests are at their final labs. If this one has room, they have been moved
+      // since, or else the request would have been met there.
+      some(:no_room) | none => full.push(labs.at(lab).name)
     }
   }
 
