@@ -254,7 +254,7 @@ test "a mistyped request is told which corrections are in the log" {
   expect message.ends_with(" 1029 1032 (bottles.csv has 1029 1032)")
 }
 
-test "it's told too which logged sample it is with two digits swapped" {
+test "a mistyped request is told which logged sample it is with two digits swapped" {
   expect mistakes_in(files_with("Lindqvist,1092,DIC,500,\n")) == [
     "requests.csv:2: {sample_id.complaint("1092")} (bottles.csv has 1032) (logged, with two digits swapped: 1029)",
   ]

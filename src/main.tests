@@ -2,35 +2,17 @@
 import json
 import tasks
 import server/scenarios {
-  CommandResult, check_all_or_nothing, check_concurrent, checkpoint, mail_relay_address, main_host,
-  read_file, remove_file, run_command, set_peer, write_file,
+  CommandResult, check_all_or_nothing, check_concurrent, checkpoint, main_host, read_file,
+  remove_file, run_command, set_peer, write_file,
+}
+import ./end_to_end/scene {
+  broken_promise, expect_mistakes, send_command, sent_to_bergen, sent_to_kiel, set_labs, set_log,
+  set_ranges, set_requests, usual_requests, with_cruise, with_tool,
 }
 import ./fixtures { files_with, range_header }
 import ./history { History, Relay, Step }
 import ./model { Edit, Request, Sheets }
 import ./range_model { Logged, Row }
-
-fn with_tool(scene: fn()) { scenarios.run(main, autostart: false, scene) }
-
-// Runs a scene with a cruise in the folder c.
-fn with_cruise(requests: Str, scene: fn()) {
-  given = files_with(requests)
-  files: [(Str, [u8])] = [
-    ("c/analyses.csv", given.analyses),
-    ("c/labs.csv", given.labs),
-    ("c/bottles.csv", given.bottles),
-    ("c/requests.csv", given.requests),
-  ]
-  scenarios.run(
-    main,
-    autostart: false,
-    settings: ["SMTP={mail_relay_address("smtp")}"],
-    files: files,
-    scene,
-  )
-}
-
-const usual_requests = "Ann,1029,DIC,500,\nBo,1032,nutrients,12.5,\n"
 
 test "label adds check digits" with scenarios {
   with_tool(() => {
@@ -93,27 +75,7 @@ test "plan exits with 1 for a mistake, and with 2 for a missing file" with scena
   })
 }
 
-const send_command = "send c --cruise AT42 --from chief@ship.test"
-const sent_to_bergen = "sent revision 1 to Bergen <b@bergen.test>, with 1 sample\n"
-const sent_to_kiel = "sent revision 1 to Kiel <k@kiel.test>, with 1 sample\n"
-
-fn set_requests(requests: Str) { write_file("c/requests.csv", files_with(requests).requests) }
-
 const wrong_count = "a row has a different number of cells than the header"
-
-fn refusal(messages: [Text]) -> CommandResult {
-  CommandResult { exit_code: 1, stderr: messages.map(message => "manifests: {message}\n").join("") }
-}
-
-// Expects plan, summary and send to print just these mistakes, and to mail and save nothing.
-fn expect_mistakes(messages: [Text]) {
-  since = checkpoint()
-  for command in ["plan c", "summary c", send_command, "{send_command} --dry-run --partial"] {
-    expect run_command(command) == refusal(messages)
-  }
-
-  expect since.outgoing_calls("MAIL").is_empty() and read_file("c/mailed.json") is none
-}
 
 test "requests that lack a cell don't hide the mistakes below them" with scenarios {
   requests = """
@@ -147,7 +109,8 @@ test "requests that lack a cell don't hide the mistakes below them" with scenari
   })
 }
 
-test "nor does an extra cell, in any of the other files" with scenarios {
+test "an extra cell in the log, the labs or the analyses doesn't hide the mistakes below it"
+    with scenarios {
   with_cruise(usual_requests, () => {
     bottles = files_with("").bottles.replace("500 mL glass", "1 L glass, amber")
     write_file("c/bottles.csv", bottles.replace("1041", "1014"))
@@ -233,20 +196,10 @@ test "two ditto marks don't swallow a request, or a sample" with scenarios {
   })
 }
 
-// Logs a sample from a 1,000 mL bottle at each of these places, which are "station,cast,bottle".
-fn set_places(places: [Str]) {
-  identifiers: [Str] = ["1010", "1029", "1032", "1041", "1055", "1064"]
-  var log = "sample,station,cast,bottle,depth_m,bottle_ml,container\n"
-  for at, place in places { log.add("{identifiers[at]},{place},1500,1000,1 L glass\n") }
-  write_file("c/bottles.csv", log)
-}
-
-fn set_labs(labs: Str) { write_file("c/labs.csv", files_with("", labs).labs) }
-
 test "a bottle that is spelled two ways isn't overdrawn" with scenarios {
   (first, second) = each(("7", "7.0"), ("A7", "A07"), ("St 7", "St7"))
   with_cruise("Okafor,1010,DIC,600,\nOkafor,1029,DIC,600,\n", () => {
-    set_places(["{first},1,1", "{second},1,1"])
+    set_log("1010,{first},1,1,1500,1000,1 L glass\n1029,{second},1,1,1500,1000,1 L glass\n")
     stdout = """
       sample  analysis   mL  investigator  lab
       1010    DIC       600  Okafor        Kiel
@@ -275,8 +228,15 @@ test "a label that is logged with and without a leading zero isn't destroyed at 
 test "stations that only look alike have their own bottles" with scenarios {
   requests = ["1010", "1029", "1032", "1041", "1055", "1064"].map(id => "Okafor,{id},DIC,600,\n")
   with_cruise(requests.join(""), () => {
-    set_labs("Kiel,k@kiel.test,6,DIC\n")
-    set_places(["7.1,1,1", "7.01,1,1", "7.10,1,1", "71,1,1", "7 1,1,1", "710,1,1"])
+    set_labs([("Kiel", 6, "DIC")])
+    set_log("""
+      1010,7.1,1,1,1500,1000,1 L glass
+      1029,7.01,1,1,1500,1000,1 L glass
+      1032,7.10,1,1,1500,1000,1 L glass
+      1041,71,1,1,1500,1000,1 L glass
+      1055,7 1,1,1,1500,1000,1 L glass
+      1064,710,1,1,1500,1000,1 L glass
+      """)
     result = run_command("plan c")
     expect result.exit_code == 0 and result.stdout.count("600  Okafor        Kiel\n") == 6
   })
@@ -284,7 +244,7 @@ test "stations that only look alike have their own bottles" with scenarios {
 
 test "a manifest spells a bottle as its first row does" with scenarios {
   with_cruise("Okafor,1010,DIC,500,\nOkafor,1029,DIC,500,\n", () => {
-    set_places(["St 7,1,N2", "st07,01.00,n 02"])
+    set_log("1010,St 7,1,N2,1500,1000,1 L glass\n1029,st07,01.00,n 02,1500,1000,1 L glass\n")
     result = run_command("{send_command} --dry-run")
     expect result.exit_code == 0
     expect result.stdout.ends_with("""
@@ -300,10 +260,10 @@ test "a manifest spells a bottle as its first row does" with scenarios {
 test "two mailed bottles that turn out to be one are refused, until enough is released"
     with scenarios {
   with_cruise("Okafor,1010,DIC,600,\nOkafor,1029,DIC,600,\n", () => {
-    set_places(["7,1,1", "8,1,1"])
+    set_log("1010,7,1,1,1500,1000,1 L glass\n1029,8,1,1,1500,1000,1 L glass\n")
     expect run_command(send_command).exit_code == 0
 
-    set_places(["7,1,1", "7.0,1,1"])
+    set_log("1010,7,1,1,1500,1000,1 L glass\n1029,7.0,1,1,1500,1000,1 L glass\n")
     refused = run_command(send_command)
     expect refused.exit_code == 1 and refused.stderr.contains("its bottle no longer holds enough")
 
@@ -332,38 +292,36 @@ test "beside a lab column, even an empty one, other columns are ignored" with sc
   })
 }
 
-// Logs a sample for each "station,cast,bottle,depth,container", from a bottle with plenty of water.
-fn set_log(rows: [Str], first_number: Int = 101) {
-  var log = "sample,station,cast,bottle,depth_m,container,bottle_ml\n"
-  for at, row in rows {
-    log.add("{sample_id.label("{first_number + at}") else panic("it's digits")},{row},10000\n")
-  }
+const station_3 = """
+  1010,3,1,1,1500,10000,HDPE
+  1029,3,1,1,1500,10000,glass
+  1032,3,1,2,200,10000,HDPE
+  1041,3,1,2,200,10000,glass
 
-  write_file("c/bottles.csv", log)
-}
+  """
 
-const two_stations: [Str] = [
-  "3,1,1,1500,HDPE", "3,1,1,1500,glass", "3,1,2,200,HDPE", "3,1,2,200,glass", "4,1,1,1000,HDPE",
-  "4,1,2,10.5,HDPE",
-]
-
-fn set_ranges(rows: Str) { write_file("c/requests.csv", "{range_header}\n{rows}") }
-
-fn set_capacities(bergen: Int, kiel: Int) {
-  set_labs(
-    "Bergen,b@bergen.test,{bergen},nutrients;salinity\nKiel,k@kiel.test,{kiel},DIC;nutrients\n"
-  )
-}
+const station_4 = """
+  1055,4,1,1,1000,10000,HDPE
+  1064,4,1,2,10.5,10000,HDPE
+  """
 
 test "a range row asks for the samples at its stations and depths, in its container"
     with scenarios {
   with_cruise("", () => {
-    set_capacities(9, 9)
-    set_log([
-      "A12,1,1,200,glass", "A12,1,1,200,HDPE", "A12,1,2,200.5,glass", "a 07,2,1,10,Glass",
-      "A7.5,1,1,50,glass", "7,1,1,50,glass", "A13,1,1,50,glass", "A100,1,1,50,glass",
-      "A4,1,1,1000,glass", "A4,1,2,9.5,glass", "B2,1,1,5,glass",
-    ])
+    set_labs([("Bergen", 9, "nutrients;salinity"), ("Kiel", 9, "DIC;nutrients")])
+    set_log("""
+      1010,A12,1,1,200,10000,glass
+      1029,A12,1,1,200,10000,HDPE
+      1032,A12,1,2,200.5,10000,glass
+      1041,a 07,2,1,10,10000,Glass
+      1055,A7.5,1,1,50,10000,glass
+      1064,7,1,1,50,10000,glass
+      1078,A13,1,1,50,10000,glass
+      1086,A100,1,1,50,10000,glass
+      1093,A4,1,1,1000,10000,glass
+      1108,A4,1,2,9.5,10000,glass
+      1119,B2,1,1,5,10000,glass
+      """)
     set_ranges("Lindqvist,,b02; A3 .. A12;,5; 10..200; 1000..,GLASS,,DIC,500,\n")
     stdout = """
       sample  analysis   mL  investigator  lab
@@ -384,13 +342,13 @@ test "a range row asks for the samples at its stations and depths, in its contai
 test "a range row finds its container however it's spaced, and a manifest keeps each spelling"
     with scenarios {
   with_cruise("", () => {
-    set_capacities(5, 1)
-    set_log([
-      "7,1,1,1500,60 mL HDPE",
-      "7,1,2,1000,60mL HDPE",
-      "8,1,1,500,60  ML hdpe",
-      "8,1,2,10,160 mL HDPE",
-    ])
+    set_labs([("Bergen", 5, "nutrients;salinity"), ("Kiel", 1, "DIC;nutrients")])
+    set_log("""
+      1010,7,1,1,1500,10000,60 mL HDPE
+      1029,7,1,2,1000,10000,60mL HDPE
+      1032,8,1,1,500,10000,60  ML hdpe
+      1041,8,1,2,10,10000,160 mL HDPE
+      """)
     write_file(
       "c/requests.csv",
       "{range_header},notes\n"
@@ -421,8 +379,8 @@ test "a range row finds its container however it's spaced, and a manifest keeps 
 test "exceptions and priorities go first, and an unmet request has its range's line"
     with scenarios {
   with_cruise("", () => {
-    set_capacities(2, 1)
-    set_log(two_stations)
+    set_labs([("Bergen", 2, "nutrients;salinity"), ("Kiel", 1, "DIC;nutrients")])
+    set_log(station_3 + station_4)
     set_ranges("""
       Okafor,1055,,,,,nutrients,100,Kiel
       Okafor,,ALL,0..200,HDPE,,nutrients,60,
@@ -448,13 +406,13 @@ test "exceptions and priorities go first, and an unmet request has its range's l
 test "after a mailing, a range takes in new samples, and can't let go of a mailed one"
     with scenarios {
   with_cruise("", () => {
-    set_capacities(0, 2)
-    set_log(two_stations[4..], first_number: 105)
+    set_labs([("Bergen", 0, "nutrients;salinity"), ("Kiel", 2, "DIC;nutrients")])
+    set_log(station_4)
     set_ranges("Okafor,,3..4,,HDPE,,nutrients,50,\n")
     expect run_command(send_command).stdout == sent_to_kiel.replace("1 sample", "2 samples")
 
-    set_capacities(1, 2)
-    set_log(two_stations)
+    set_labs([("Bergen", 1, "nutrients;salinity"), ("Kiel", 2, "DIC;nutrients")])
+    set_log(station_3 + station_4)
     stdout = """
       sample  analysis   mL  investigator  lab
       1010    nutrients  50  Okafor        Bergen
@@ -471,10 +429,9 @@ test "after a mailing, a range takes in new samples, and can't let go of a maile
     expect run_command("plan c") == CommandResult { exit_code: 3, stdout, stderr }
 
     set_ranges("Okafor,,3..4,{each("0..999,HDPE,", ",HDPE,1055")},nutrients,50,\n")
-    expect run_command(each("plan c", "summary c")) == refusal([
-      "mailed.json: nutrients on 1055 for Okafor is promised to Kiel, but it's no longer requested",
-      "undo those edits, or use `release` once the lab has agreed to leave a sample alone",
-    ])
+    expect run_command(each("plan c", "summary c")) == broken_promise(
+      "nutrients on 1055 for Okafor is promised to Kiel, but it's no longer requested"
+    )
 
     expect run_command("release c Kiel 1055").exit_code == 0
     released = run_command("plan c")
@@ -484,7 +441,7 @@ test "after a mailing, a range takes in new samples, and can't let go of a maile
 
 test "a bad range row, or a mistyped heading, stops a mailing" with scenarios {
   with_cruise("", () => {
-    set_log(two_stations)
+    set_log(station_3 + station_4)
     set_ranges("Okafor,,4,,,,nutrients,50,\nTanaka,,3..4,1000..,,,salinity,200,\n")
     expect_mistakes([
       "requests.csv:3: container is blank, and samples 1010 and 1029 are from one bottle",
@@ -504,11 +461,16 @@ test "a bad range row, or a mistyped heading, stops a mailing" with scenarios {
 
 test "summary counts each investigator's analyses, and says where they're short" with scenarios {
   with_cruise("", () => {
-    set_capacities(9, 1)
-    set_log([
-      "12,1,1,5,HDPE", "12,1,1,5,glass", "07,1,1,5,HDPE", "7.0,1,2,50,glass", "7,2,1,100,glass",
-      "12,1,2,50,glass", "7,2,2,500,HDPE",
-    ])
+    set_labs([("Bergen", 9, "nutrients;salinity"), ("Kiel", 1, "DIC;nutrients")])
+    set_log("""
+      1010,12,1,1,5,10000,HDPE
+      1029,12,1,1,5,10000,glass
+      1032,07,1,1,5,10000,HDPE
+      1041,7.0,1,2,50,10000,glass
+      1055,7,2,1,100,10000,glass
+      1064,12,1,2,50,10000,glass
+      1078,7,2,2,500,10000,HDPE
+      """)
     set_ranges("""
       Okafor,,all,,HDPE,1078,nutrients,50,Bergen
       Lindqvist,,1..20,,glass,,DIC,500,
@@ -552,14 +514,13 @@ test "summary exits with 0 if nobody is short, and with 2 for a missing file" wi
 fn with_carboys(requests: Str, scene: fn()) {
   with_cruise(requests, () => {
     write_file("c/analyses.csv", "analysis,destructive\nnutrients,yes\nDIC,yes\neDNA,yes\n")
-    set_carboy_labs(5, 2)
-    write_file("c/bottles.csv", carboy_log)
+    set_labs([("Bergen", 5, "nutrients;eDNA"), ("Kiel", 2, "DIC")])
+    set_log(carboy_rows)
     scene()
   })
 }
 
-const carboy_log = """
-  sample,station,cast,bottle,depth_m,bottle_ml,container
+const carboy_rows = """
   1010,7,1,1,1500,10000,HDPE
   1029,7,1,1,1500,10000,glass
   1032,7,1,1,1500,10000,carboy
@@ -567,10 +528,6 @@ const carboy_log = """
   1055,07,1,2,10,5000,carboy
   1064,8,1,1,200,12000,carboy
   """
-
-fn set_carboy_labs(bergen: Int, kiel: Int) {
-  set_labs("Bergen,b@bergen.test,{bergen},nutrients;eDNA\nKiel,k@kiel.test,{kiel},DIC\n")
-}
 
 const numbered_requests = "Okafor,1010,nutrients,50,\nLindqvist,1029,DIC,500,\n"
 const rest_request = "Reyes,1032,eDNA,rest,\n"
@@ -638,7 +595,7 @@ test "in a range row, each sample gets the rest of its own bottle" with scenario
 test "an unmet request's share is part of the rest, which is in its way once that is mailed"
     with scenarios {
   with_carboys("Lindqvist,1029,DIC,500,\nLindqvist,1041,DIC,500,\nReyes,1055,eDNA,rest,\n", () => {
-    set_carboy_labs(5, 1)
+    set_labs([("Bergen", 5, "nutrients;eDNA"), ("Kiel", 1, "DIC")])
     stdout = """
       sample  analysis    mL  investigator  lab
       1029    DIC        500  Lindqvist     Kiel
@@ -674,7 +631,7 @@ test "a request that a full lab stopped isn't blamed on a later row's sample or 
     ("Okafor,1010,nutrients,9600,", "1010 nutrients 9600 Okafor Bergen"),
   )
   with_carboys("Lindqvist,1041,DIC,500,\nLindqvist,1029,DIC,500,\n{later}\n", () => {
-    set_carboy_labs(3, 1)
+    set_labs([("Bergen", 3, "nutrients;eDNA"), ("Kiel", 1, "DIC")])
     expect_one_unmet(
       ["1041 DIC 500 Lindqvist Kiel", assigned],
       "3: DIC on 1029 for Lindqvist is unmet: there's no room at Kiel",
@@ -682,10 +639,10 @@ test "a request that a full lab stopped isn't blamed on a later row's sample or 
   })
 }
 
-test "nor on a new rest, when a mailed rest has filled the lab" with scenarios {
+test "a request whose lab a mailed rest has filled isn't blamed on a new rest" with scenarios {
   mailed = "Tanaka,1064,eDNA,rest,\n"
   with_carboys(mailed, () => {
-    set_carboy_labs(1, 2)
+    set_labs([("Bergen", 1, "nutrients;eDNA"), ("Kiel", 2, "DIC")])
     expect run_command(send_command).exit_code == 0
     set_requests(mailed + "Okafor,1010,nutrients,50,\nLindqvist,1029,DIC,rest,\n")
     expect_one_unmet(
@@ -732,7 +689,7 @@ test "a rest is unmet if nothing is left" with scenarios {
 
 test "a rest gets only the room that the others leave, and the summary counts it" with scenarios {
   with_carboys("", () => {
-    set_carboy_labs(2, 2)
+    set_labs([("Bergen", 2, "nutrients;eDNA"), ("Kiel", 2, "DIC")])
     set_ranges("Reyes,,all,,carboy,,eDNA,Rest,\nOkafor,1010,,,,,nutrients,50,\n")
     stdout = """
       investigator  analysis   asked  met  short at
@@ -789,14 +746,13 @@ test "a mailed rest keeps its water from a numbered request, until it's released
 test "a mailed rest neither grows nor shrinks with its bottle" with scenarios {
   with_carboys(numbered_requests + rest_request, () => {
     expect run_command(send_command).exit_code == 0
-    write_file("c/bottles.csv", carboy_log.replace("10000", "11000"))
+    set_log(carboy_rows.replace("10000", "11000"))
     expect run_command("plan c") == CommandResult { stdout: plan_with_rest }
 
-    write_file("c/bottles.csv", carboy_log.replace("10000", "9999"))
-    expect run_command("plan c") == refusal([
-      "mailed.json: eDNA on 1032 for Reyes is promised to Bergen, but its bottle no longer holds enough",
-      "undo those edits, or use `release` once the lab has agreed to leave a sample alone",
-    ])
+    set_log(carboy_rows.replace("10000", "9999"))
+    expect run_command("plan c") == broken_promise(
+      "eDNA on 1032 for Reyes is promised to Bergen, but its bottle no longer holds enough"
+    )
   })
 }
 
@@ -805,7 +761,7 @@ test "a shortage names each mailed rest of its own bottle, and no other" with sc
   second = "Lindqvist,1029,DIC,rest,\n"
   with_carboys(first, () => {
     expect run_command(send_command).exit_code == 0
-    write_file("c/bottles.csv", carboy_log.replace("10000", "11000"))
+    set_log(carboy_rows.replace("10000", "11000"))
     set_requests(first + second)
     expect run_command(send_command).exit_code == 0
 
@@ -848,10 +804,9 @@ test "a mailed volume may be rewritten from or to rest only if it comes to the s
       expect run_command("release c Kiel").exit_code == 0
       expect run_command("plan c") == CommandResult { stdout: plan_with_rest }
     } else {
-      expect run_command(each("plan c", "summary c", send_command)) == refusal([
-        "mailed.json: eDNA on 1032 for Reyes is promised to Bergen, but its volume was {refused_as} mL then",
-        "undo those edits, or use `release` once the lab has agreed to leave a sample alone",
-      ])
+      expect run_command(each("plan c", "summary c", send_command)) == broken_promise(
+        "eDNA on 1032 for Reyes is promised to Bergen, but its volume was {refused_as} mL then"
+      )
     }
   })
 }
@@ -888,7 +843,11 @@ test "only a lab whose manifest or address has changed gets a revision" with sce
 test "of the labs that were mailed before A12 lost its ', just those with such a name are revised"
     with scenarios {
   with_cruise(usual_requests, () => {
-    set_places(["7,1,1", "A12,1,1", "MAR12,007,1"])
+    set_log("""
+      1010,7,1,1,1500,1000,1 L glass
+      1029,A12,1,1,1500,1000,1 L glass
+      1032,MAR12,007,1,1500,1000,1 L glass
+      """)
     promises = [
       `{"lab":"Kiel","sample":"1029","analysis":"DIC","investigator":"Ann","volume_ml":500.0,"is_destructive":true}`,
       `{"lab":"Bergen","sample":"1032","analysis":"nutrients","investigator":"Bo","volume_ml":12.5,"is_destructive":true}`,
@@ -1072,7 +1031,7 @@ test "a record that has lost any of its fields is damaged, whatever the labs are
     with scenarios {
   lab = each("hobart", "promises", "mailings")
   with_cruise("Ann,1029,DIC,500,\n", () => {
-    write_file("c/labs.csv", files_with("", "{lab},lab@lab.test,1,DIC\n").labs)
+    set_labs([(lab, 1, "DIC")])
     expect run_command(send_command).exit_code == 0
     saved = json.parse(read_file("c/mailed.json") else panic("it was saved")).tree()
 
@@ -1226,7 +1185,11 @@ test "range rows give the plan and manifests that their samples would, one to a 
   rows: [Row; 10],
 ) with scenarios {
   with_cruise("", () => {
-    set_labs(fixtures.usual_labs + "Hobart,h@hobart.test,5,nutrients;DIC;salinity\n")
+    set_labs([
+      ("Bergen", 2, "nutrients;salinity"),
+      ("Kiel", 2, "DIC;nutrients"),
+      ("Hobart", 5, "nutrients;DIC;salinity"),
+    ])
     write_file("c/bottles.csv", range_model.bottles_csv(log))
     written = range_model.written_out(rows, log)
 

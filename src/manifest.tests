@@ -52,7 +52,7 @@ test "a spreadsheet won't drop an identifier's zeros, or run a cell as a formula
     == ["'005724", "'3-4", "", "2", "5", "'=1+1", "salinity", "no", "5", "Ann"]
 }
 
-test "nor will it take a station, a cast or a bottle for a date" {
+test "a spreadsheet won't take a station, a cast or a bottle for a date" {
   bottles =
     "sample,station,cast,bottle,depth_m,bottle_ml,container\n1010,MAR12,SEP-1,OKT3,5,90,vial\n"
   files = Files { ..files_with("Ann,1010,salinity,5,\n"), bottles }
@@ -74,7 +74,7 @@ test "ordinary station names reach the lab as they were typed" {
   expect row_named(name)[1..4] == [name, name, name]
 }
 
-test "those that a spreadsheet would alter keep their '" {
+test "station names that a spreadsheet would alter get a '" {
   name = each("MAR12", "3-Sept", "007", "1E5")
   expect row_named(name)[1..4] == ["'{name}", "'{name}", "'{name}"]
 }

@@ -122,7 +122,7 @@ test "a request that names its lab isn't traded" {
   expect labs_chosen(requests, full_labs) == "Bergen Kiel -"
 }
 
-test "nor is one that was mailed" {
+test "a request that was mailed isn't traded" {
   requests = "A,1010,nutrients,50,\nA,1029,nutrients,50,\nB,1029,salinity,200,\n"
   expect lab_names(planned(requests, full_labs, [each((0, 0), (1, 1))])) == ["Bergen", "Kiel", "-"]
 }
