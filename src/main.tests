@@ -1,18 +1,18 @@
-// These tests run the real main on a simulated machine.
+// The commands at their simplest. end_to_end/ has a file for each larger subject.
 import json
 import tasks
 import server/scenarios {
   CommandResult, check_all_or_nothing, check_concurrent, checkpoint, main_host, read_file,
   remove_file, run_command, set_peer, write_file,
 }
-import ./end_to_end/scene {
-  broken_promise, expect_mistakes, send_command, sent_to_bergen, sent_to_kiel, set_labs, set_log,
-  set_ranges, set_requests, usual_requests, with_cruise, with_tool,
-}
 import ./fixtures { files_with, range_header }
 import ./history { History, Relay, Step }
 import ./model { Edit, Request, Sheets }
 import ./range_model { Logged, Row }
+import ./end_to_end/scene {
+  broken_promise, expect_mistakes, send_command, sent_to_bergen, sent_to_kiel, set_labs, set_log,
+  set_ranges, set_requests, usual_requests, with_cruise, with_tool,
+}
 
 test "label adds check digits" with scenarios {
   with_tool(() => {
@@ -72,223 +72,6 @@ test "plan exits with 1 for a mistake, and with 2 for a missing file" with scena
     remove_file("c/labs.csv")
     expect run_command("plan c")
       == CommandResult { exit_code: 2, stderr: "manifests: c/labs.csv: no such file or folder\n" }
-  })
-}
-
-const wrong_count = "a row has a different number of cells than the header"
-
-test "requests that lack a cell don't hide the mistakes below them" with scenarios {
-  requests = """
-    Okafor,1010,nutrients,50
-    Okafor,1029,nutrients,50
-    Lindqvist,1039,DIC,500,
-    Tanaka,1032,salinity,200
-    """
-  with_cruise(requests, () => {
-    expect_mistakes([
-      "requests.csv:2: {wrong_count}",
-      "requests.csv:3: {wrong_count}",
-      "requests.csv:4: 1039 has the wrong check digit; one-digit corrections: 8039 1939 1029 1032 (bottles.csv has 1029 1032)",
-      "requests.csv:5: {wrong_count}",
-    ])
-
-    write_file(
-      "c/requests.csv",
-      """
-        investigator,sample,analysis,volume_ml,note
-        Okafor,1010,nutrients,50
-        Okafor,1029,nutrients,50,"keep cold,
-        and dark"
-        Tanaka,1032,salinity,0,
-        """,
-    )
-    expect_mistakes([
-      "requests.csv:2: {wrong_count}",
-      "requests.csv:5: volume_ml should be more than 0",
-    ])
-  })
-}
-
-test "an extra cell in the log, the labs or the analyses doesn't hide the mistakes below it"
-    with scenarios {
-  with_cruise(usual_requests, () => {
-    bottles = files_with("").bottles.replace("500 mL glass", "1 L glass, amber")
-    write_file("c/bottles.csv", bottles.replace("1041", "1014"))
-    expect_mistakes([
-      "bottles.csv:3: {wrong_count}",
-      "bottles.csv:5: {sample_id.complaint("1014")}",
-    ])
-
-    labs = "Bergen,b@bergen.test,3,nutrients,salinity\nKiel,k@kiel.test,two,DIC;nutrients\n"
-    write_file("c/labs.csv", files_with("", labs).labs)
-    expect_mistakes([
-      "labs.csv:2: {wrong_count}",
-      "labs.csv:3: capacity should be a whole number of samples",
-    ])
-
-    // The first DIC isn't used, so the second isn't a repeat.
-    write_file("c/analyses.csv", "analysis,destructive\nDIC,yes,\nDIC,yes\nsalinity,maybe\n")
-    expect_mistakes([
-      "analyses.csv:2: {wrong_count}",
-      "analyses.csv:4: destructive should be yes or no",
-    ])
-  })
-}
-
-test "one row with the wrong number of cells is enough to stop a mailing" with scenarios {
-  with_cruise(usual_requests + each("Cy,1041,DIC,5\n", "Cy,1041,DIC,5,,\n"), () => {
-    expect_mistakes(["requests.csv:4: {wrong_count}"])
-  })
-}
-
-test "a blank row is skipped, however many cells it has" with scenarios {
-  with_cruise("Okafor,1010,nutrients,50,\n  \n,,\n,,,,,,,\nLindqvist,1041,DIC,500,Kiel\n", () => {
-    stdout = """
-      sample  analysis    mL  investigator  lab
-      1010    nutrients   50  Okafor        Bergen
-      1041    DIC        500  Lindqvist     Kiel
-
-      lab     samples  capacity
-      Bergen        1         2
-      Kiel          1         2
-
-      """
-    expect run_command("plan c") == CommandResult { stdout }
-  })
-}
-
-test "a misplaced quote stops the checking, and the user is told" with scenarios {
-  with_cruise(usual_requests, () => {
-    write_file("c/bottles.csv", files_with("").bottles.replace("60 mL HDPE", `4" vial`))
-    expect_mistakes([
-      "bottles.csv:2: an unquoted cell contains a quote",
-      "bottles.csv: the rest of this file wasn't checked",
-    ])
-  })
-}
-
-test "two ditto marks don't swallow a request, or a sample" with scenarios {
-  with_cruise("", () => {
-    why = "a quote isn't closed on its line, and may be a ditto mark"
-    write_file(
-      "c/requests.csv",
-      """
-        investigator,sample,analysis,volume_ml,lab,notes
-        Okafor,1010,nutrients,50,,freeze
-        Okafor,1029,nutrients,50,,"
-        Okafor,1032,nutrients,50,,"
-
-        """,
-    )
-    expect_mistakes(["requests.csv:3: {why}", "requests.csv: the rest of this file wasn't checked"])
-
-    write_file(
-      "c/bottles.csv",
-      """
-        sample,notes,station,cast,bottle,depth_m,bottle_ml,container
-        1010,cloudy,7,1,1,1500,10000,HDPE
-        1029,",7,1,2,1000,10000,HDPE
-        1032,",7,1,3,500,10000,HDPE
-
-        """,
-    )
-    expect_mistakes(["bottles.csv:3: {why}", "bottles.csv: the rest of this file wasn't checked"])
-  })
-}
-
-test "a bottle that is spelled two ways isn't overdrawn" with scenarios {
-  (first, second) = each(("7", "7.0"), ("A7", "A07"), ("St 7", "St7"))
-  with_cruise("Okafor,1010,DIC,600,\nOkafor,1029,DIC,600,\n", () => {
-    set_log("1010,{first},1,1,1500,1000,1 L glass\n1029,{second},1,1,1500,1000,1 L glass\n")
-    stdout = """
-      sample  analysis   mL  investigator  lab
-      1010    DIC       600  Okafor        Kiel
-
-      lab     samples  capacity
-      Bergen        0         2
-      Kiel          1         2
-
-      """
-    why = "its bottle has only 400 mL left"
-    stderr = "manifests: requests.csv:3: DIC on 1029 for Okafor is unmet: {why}\n"
-    expect run_command("plan c") == CommandResult { exit_code: 3, stdout, stderr }
-  })
-}
-
-test "a label that is logged with and without a leading zero isn't destroyed at two labs"
-    with scenarios {
-  with_cruise("Okafor,1010,nutrients,50,\nLindqvist,01010,DIC,500,\n", () => {
-    write_file("c/bottles.csv", files_with("").bottles + "01010,7,1,1,1500,1000,60 mL HDPE\n")
-    expect_mistakes([
-      "bottles.csv:6: sample 01010 differs only in leading zeros from an earlier row's 1010",
-    ])
-  })
-}
-
-test "stations that only look alike have their own bottles" with scenarios {
-  requests = ["1010", "1029", "1032", "1041", "1055", "1064"].map(id => "Okafor,{id},DIC,600,\n")
-  with_cruise(requests.join(""), () => {
-    set_labs([("Kiel", 6, "DIC")])
-    set_log("""
-      1010,7.1,1,1,1500,1000,1 L glass
-      1029,7.01,1,1,1500,1000,1 L glass
-      1032,7.10,1,1,1500,1000,1 L glass
-      1041,71,1,1,1500,1000,1 L glass
-      1055,7 1,1,1,1500,1000,1 L glass
-      1064,710,1,1,1500,1000,1 L glass
-      """)
-    result = run_command("plan c")
-    expect result.exit_code == 0 and result.stdout.count("600  Okafor        Kiel\n") == 6
-  })
-}
-
-test "a manifest spells a bottle as its first row does" with scenarios {
-  with_cruise("Okafor,1010,DIC,500,\nOkafor,1029,DIC,500,\n", () => {
-    set_log("1010,St 7,1,N2,1500,1000,1 L glass\n1029,st07,01.00,n 02,1500,1000,1 L glass\n")
-    result = run_command("{send_command} --dry-run")
-    expect result.exit_code == 0
-    expect result.stdout.ends_with("""
-      sample  station  cast  bottle  depth_m  container  analysis  destructive  volume_ml  investigator
-      1010    St 7     1     N2         1500  1 L glass  DIC       yes                500  Okafor
-      1029    St 7     1     N2         1500  1 L glass  DIC       yes                500  Okafor
-
-
-      """)
-  })
-}
-
-test "two mailed bottles that turn out to be one are refused, until enough is released"
-    with scenarios {
-  with_cruise("Okafor,1010,DIC,600,\nOkafor,1029,DIC,600,\n", () => {
-    set_log("1010,7,1,1,1500,1000,1 L glass\n1029,8,1,1,1500,1000,1 L glass\n")
-    expect run_command(send_command).exit_code == 0
-
-    set_log("1010,7,1,1,1500,1000,1 L glass\n1029,7.0,1,1,1500,1000,1 L glass\n")
-    refused = run_command(send_command)
-    expect refused.exit_code == 1 and refused.stderr.contains("its bottle no longer holds enough")
-
-    expect run_command("release c Kiel 1029").exit_code == 0
-    expect run_command("{send_command} --partial").stdout
-      == sent_to_kiel.replace("revision 1", "revision 2")
-  })
-}
-
-test "a lab that is named under a mistyped heading is a mistake" with scenarios {
-  with_cruise("", () => {
-    requests = "Tanaka,1032,salinity,200,\nOkafor,1010,nutrients,50,kiel\n"
-    write_file("c/requests.csv", "investigator,sample,analysis,volume_ml,labs\n{requests}")
-    expect_mistakes([
-      `requests.csv:3: column "labs" names Kiel, but labs are read only from a column headed "lab"`,
-    ])
-  })
-}
-
-test "beside a lab column, even an empty one, other columns are ignored" with scenarios {
-  with_cruise("", () => {
-    header = "investigator,sample,analysis,volume_ml,lab,home"
-    write_file("c/requests.csv", "{header}\nOkafor,1010,nutrients,50,,Kiel\n")
-    result = run_command("plan c")
-    expect result.exit_code == 0 and result.stdout.contains("50  Okafor        Bergen\n")
   })
 }
 
