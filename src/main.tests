@@ -9,8 +9,8 @@ import ./fixtures { files_with }
 import ./history { History, Relay, Step }
 import ./model { Edit, Request, Sheets }
 import ./end_to_end/scene {
-  broken_promise, send_command, sent_to_bergen, sent_to_kiel, set_labs, set_log, set_ranges,
-  set_requests, usual_requests, with_cruise, with_tool,
+  send_command, sent_to_bergen, sent_to_kiel, set_labs, set_log, set_requests, usual_requests,
+  with_cruise, with_tool,
 }
 
 test "label adds check digits" with scenarios {
@@ -71,307 +71,6 @@ test "plan exits with 1 for a mistake, and with 2 for a missing file" with scena
     remove_file("c/labs.csv")
     expect run_command("plan c")
       == CommandResult { exit_code: 2, stderr: "manifests: c/labs.csv: no such file or folder\n" }
-  })
-}
-
-// Runs a scene with a carboy from each of three bottles, of 10, 5 and 12 L.
-fn with_carboys(requests: Str, scene: fn()) {
-  with_cruise(requests, () => {
-    write_file("c/analyses.csv", "analysis,destructive\nnutrients,yes\nDIC,yes\neDNA,yes\n")
-    set_labs([("Bergen", 5, "nutrients;eDNA"), ("Kiel", 2, "DIC")])
-    set_log(carboy_rows)
-    scene()
-  })
-}
-
-const carboy_rows = """
-  1010,7,1,1,1500,10000,HDPE
-  1029,7,1,1,1500,10000,glass
-  1032,7,1,1,1500,10000,carboy
-  1041,7,1,2,10,5000,glass
-  1055,07,1,2,10,5000,carboy
-  1064,8,1,1,200,12000,carboy
-  """
-
-const numbered_requests = "Okafor,1010,nutrients,50,\nLindqvist,1029,DIC,500,\n"
-const rest_request = "Reyes,1032,eDNA,rest,\n"
-
-const plan_with_rest = """
-  sample  analysis     mL  investigator  lab
-  1010    nutrients    50  Okafor        Bergen
-  1029    DIC         500  Lindqvist     Kiel
-  1032    eDNA       9450  Reyes         Bergen
-
-  lab     samples  capacity
-  Bergen        2         5
-  Kiel          1         2
-
-  """
-
-test "a rest is what the numbered requests leave, whether they're above or below it"
-    with scenarios {
-  with_carboys(numbered_requests + rest_request, () => {
-    expect run_command("plan c") == CommandResult { stdout: plan_with_rest }
-
-    set_requests(
-      "Reyes,1032,eDNA,REST,Bergen\nOkafor,1010,nutrients,50.5,\nLindqvist,1029,DIC,500.25,"
-    )
-    stdout = """
-      sample  analysis        mL  investigator  lab
-      1032    eDNA       9449.25  Reyes         Bergen
-      1010    nutrients     50.5  Okafor        Bergen
-      1029    DIC         500.25  Lindqvist     Kiel
-
-      lab     samples  capacity
-      Bergen        2         5
-      Kiel          1         2
-
-      """
-    expect run_command("plan c") == CommandResult { stdout }
-  })
-}
-
-test "in a range row, each sample gets the rest of its own bottle" with scenarios {
-  with_carboys("", () => {
-    set_ranges("""
-      Reyes,,all,,carboy,,eDNA,rest,
-      Okafor,1010,,,,,nutrients,50,
-      Lindqvist,,7,,glass,,DIC,500,
-      """)
-    stdout = """
-      sample  analysis      mL  investigator  lab
-      1032    eDNA        9450  Reyes         Bergen
-      1055    eDNA        4500  Reyes         Bergen
-      1064    eDNA       12000  Reyes         Bergen
-      1010    nutrients     50  Okafor        Bergen
-      1029    DIC          500  Lindqvist     Kiel
-      1041    DIC          500  Lindqvist     Kiel
-
-      lab     samples  capacity
-      Bergen        4         5
-      Kiel          2         2
-
-      """
-    expect run_command("plan c") == CommandResult { stdout }
-  })
-}
-
-test "an unmet request's share is part of the rest, which is in its way once that is mailed"
-    with scenarios {
-  with_carboys("Lindqvist,1029,DIC,500,\nLindqvist,1041,DIC,500,\nReyes,1055,eDNA,rest,\n", () => {
-    set_labs([("Bergen", 5, "nutrients;eDNA"), ("Kiel", 1, "DIC")])
-    stdout = """
-      sample  analysis    mL  investigator  lab
-      1029    DIC        500  Lindqvist     Kiel
-      1055    eDNA      5000  Reyes         Bergen
-
-      lab     samples  capacity
-      Bergen        1         5
-      Kiel          1         1
-
-      """
-    why = "there's no room at Kiel"
-    stderr = "manifests: requests.csv:3: DIC on 1041 for Lindqvist is unmet: {why}\n"
-    expect run_command("plan c") == CommandResult { exit_code: 3, stdout, stderr }
-
-    expect run_command("{send_command} --partial").exit_code == 0
-    no_water = stderr.replace(why, "its bottle has only 0 mL left; {mailed_rest_of("1055")}")
-    expect run_command("plan c") == CommandResult { exit_code: 3, stdout, stderr: no_water }
-  })
-}
-
-// Expects `plan` to show these assignments, in a line each, and to report one request as unmet.
-fn expect_one_unmet(assigned: [Str], line: Str) {
-  shown = run_command("plan c")
-  rows = shown.stdout.cut_text("\n\n").0.lines().map(row => row.words().list().join(" "))
-  expect rows[1..].join("; ") == assigned.join("; ")
-  expect shown.exit_code == 3 and shown.stderr == "manifests: requests.csv:{line}\n"
-}
-
-test "a request that a full lab stopped isn't blamed on a later row's sample or water"
-    with scenarios {
-  (later, assigned) = each(
-    ("Okafor,1029,nutrients,50,", "1029 nutrients 50 Okafor Bergen"),
-    ("Okafor,1010,nutrients,9600,", "1010 nutrients 9600 Okafor Bergen"),
-  )
-  with_carboys("Lindqvist,1041,DIC,500,\nLindqvist,1029,DIC,500,\n{later}\n", () => {
-    set_labs([("Bergen", 3, "nutrients;eDNA"), ("Kiel", 1, "DIC")])
-    expect_one_unmet(
-      ["1041 DIC 500 Lindqvist Kiel", assigned],
-      "3: DIC on 1029 for Lindqvist is unmet: there's no room at Kiel",
-    )
-  })
-}
-
-test "a request whose lab a mailed rest has filled isn't blamed on a new rest" with scenarios {
-  mailed = "Tanaka,1064,eDNA,rest,\n"
-  with_carboys(mailed, () => {
-    set_labs([("Bergen", 1, "nutrients;eDNA"), ("Kiel", 2, "DIC")])
-    expect run_command(send_command).exit_code == 0
-    set_requests(mailed + "Okafor,1010,nutrients,50,\nLindqvist,1029,DIC,rest,\n")
-    expect_one_unmet(
-      ["1064 eDNA 12000 Tanaka Bergen", "1029 DIC 10000 Lindqvist Kiel"],
-      "3: nutrients on 1010 for Okafor is unmet: there's no room at Bergen",
-    )
-  })
-}
-
-fn mailed_rest_of(sample: Str) -> Text {
-  "a `rest` was mailed for {sample} at Bergen, so use `release` if the lab agrees"
-}
-
-test "beside a mailed rest, a request of any size is told what is really left, and why"
-    with scenarios {
-  mailed = "Okafor,1010,nutrients,50,\n" + rest_request
-  with_carboys(mailed, () => {
-    expect run_command(send_command).exit_code == 0
-    set_requests("Lindqvist,1029,DIC,{each("9960", "9950", "rest")},\n{mailed}")
-    why = "its bottle has only 0 mL left; {mailed_rest_of("1032")}"
-    expect_one_unmet(
-      ["1010 nutrients 50 Okafor Bergen", "1032 eDNA 9950 Reyes Bergen"],
-      "2: DIC on 1029 for Lindqvist is unmet: {why}",
-    )
-  })
-}
-
-test "a rest is unmet if nothing is left" with scenarios {
-  with_carboys("Reyes,1055,eDNA,rest,\nLindqvist,1041,DIC,5000,\n", () => {
-    stdout = """
-      sample  analysis    mL  investigator  lab
-      1041    DIC       5000  Lindqvist     Kiel
-
-      lab     samples  capacity
-      Bergen        0         5
-      Kiel          1         2
-
-      """
-    why = "its bottle has only 0 mL left"
-    stderr = "manifests: requests.csv:2: eDNA on 1055 for Reyes is unmet: {why}\n"
-    expect run_command("plan c") == CommandResult { exit_code: 3, stdout, stderr }
-  })
-}
-
-test "a rest gets only the room that the others leave, and the summary counts it" with scenarios {
-  with_carboys("", () => {
-    set_labs([("Bergen", 2, "nutrients;eDNA"), ("Kiel", 2, "DIC")])
-    set_ranges("Reyes,,all,,carboy,,eDNA,Rest,\nOkafor,1010,,,,,nutrients,50,\n")
-    stdout = """
-      investigator  analysis   asked  met  short at
-      Reyes         eDNA           3    1  7 (1); 8 (1)
-      Okafor        nutrients      1    1
-
-      """
-    expect run_command("summary c") == CommandResult { exit_code: 3, stdout }
-  })
-}
-
-test "a lab is told its rest as a number, in the mail and in the attachment" with scenarios {
-  with_carboys(rest_request + "Okafor,1010,nutrients,50,\n", () => {
-    stdout = """
-      would send revision 1 to Bergen <b@bergen.test>, with 2 samples
-      Subject: Cruise AT42: sample manifest for Bergen
-
-      This is the sample manifest for Bergen, from cruise AT42.
-
-      You are assigned 2 samples, for 2 analyses. Please do only what is listed,
-      and take no more than the volume given. The same table is attached.
-
-      sample  station  cast  bottle  depth_m  container  analysis   destructive  volume_ml  investigator
-      1010    7        1     1          1500  HDPE       nutrients  yes                 50  Okafor
-      1032    7        1     1          1500  carboy     eDNA       yes               9950  Reyes
-
-
-      """
-    expect run_command("{send_command} --dry-run") == CommandResult { stdout }
-
-    since = checkpoint()
-    expect run_command(send_command).exit_code == 0
-    expect since.outgoing_calls("MAIL")[0].body
-      .contains("1032,7,1,1,1500,carboy,eDNA,yes,9950,Reyes")
-  })
-}
-
-test "a mailed rest keeps its water from a numbered request, until it's released" with scenarios {
-  with_carboys(numbered_requests + rest_request, () => {
-    expect run_command(send_command).exit_code == 0
-    set_requests(numbered_requests + rest_request + "Tanaka,1029,DIC,100,\n")
-    why = "its bottle has only 0 mL left; {mailed_rest_of("1032")}"
-    stderr = "manifests: requests.csv:5: DIC on 1029 for Tanaka is unmet: {why}\n"
-    expect run_command("plan c") == CommandResult { exit_code: 3, stdout: plan_with_rest, stderr }
-    expect run_command("{send_command} --partial").stdout == "no lab needs a new manifest\n"
-
-    expect run_command("release c Bergen 1032").exit_code == 0
-    since = checkpoint()
-    expect run_command(send_command).exit_code == 0
-    expect since.outgoing_calls("MAIL b@bergen.test")[0].body.contains("eDNA,yes,9350,Reyes")
-  })
-}
-
-test "a mailed rest neither grows nor shrinks with its bottle" with scenarios {
-  with_carboys(numbered_requests + rest_request, () => {
-    expect run_command(send_command).exit_code == 0
-    set_log(carboy_rows.replace("10000", "11000"))
-    expect run_command("plan c") == CommandResult { stdout: plan_with_rest }
-
-    set_log(carboy_rows.replace("10000", "9999"))
-    expect run_command("plan c") == broken_promise(
-      "eDNA on 1032 for Reyes is promised to Bergen, but its bottle no longer holds enough"
-    )
-  })
-}
-
-test "a shortage names each mailed rest of its own bottle, and no other" with scenarios {
-  first = rest_request + "Reyes,1064,eDNA,rest,\n"
-  second = "Lindqvist,1029,DIC,rest,\n"
-  with_carboys(first, () => {
-    expect run_command(send_command).exit_code == 0
-    set_log(carboy_rows.replace("10000", "11000"))
-    set_requests(first + second)
-    expect run_command(send_command).exit_code == 0
-
-    set_requests(first + second + "Okafor,1010,nutrients,50,\n")
-    why = "its bottle has only 0 mL left; a `rest` was mailed for 1032 at Bergen and 1029 at Kiel"
-    expect_one_unmet(
-      [
-        "1032 eDNA 10000 Reyes Bergen",
-        "1064 eDNA 12000 Reyes Bergen",
-        "1029 DIC 1000 Lindqvist Kiel",
-      ],
-      "5: nutrients on 1010 for Okafor is unmet: {why}, so use `release` if the lab agrees",
-    )
-  })
-}
-
-fn set_reyes_volume(volume: Str) {
-  set_requests(numbered_requests + rest_request.replace("rest", volume))
-}
-
-test "a mailed volume may be rewritten from or to rest only if it comes to the same"
-    with scenarios {
-  (mailed, edited, refused_as) = each(
-    ("9450", "rest", ""),
-    ("rest", "9450", ""),
-    ("9000", "rest", "9000"),
-    ("rest", "9000", "9450"),
-  )
-  with_carboys("", () => {
-    set_reyes_volume(mailed)
-    expect run_command(send_command).exit_code == 0
-    expect (read_file("c/mailed.json") else "").count("is_rest") == mailed.count("rest")
-
-    set_reyes_volume(edited)
-    if refused_as.is_empty() {
-      expect run_command("plan c") == CommandResult { stdout: plan_with_rest }
-      expect run_command(send_command).stdout == "no lab needs a new manifest\n"
-
-      // A released request that is met again leaves the same rest.
-      expect run_command("release c Kiel").exit_code == 0
-      expect run_command("plan c") == CommandResult { stdout: plan_with_rest }
-    } else {
-      expect run_command(each("plan c", "summary c", send_command)) == broken_promise(
-        "eDNA on 1032 for Reyes is promised to Bergen, but its volume was {refused_as} mL then"
-      )
-    }
   })
 }
 

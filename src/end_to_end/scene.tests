@@ -33,6 +33,25 @@ pub fn with_cruise(requests: Str, scene: fn()) {
   )
 }
 
+pub const carboy_rows = """
+  1010,7,1,1,1500,10000,HDPE
+  1029,7,1,1,1500,10000,glass
+  1032,7,1,1,1500,10000,carboy
+  1041,7,1,2,10,5000,glass
+  1055,07,1,2,10,5000,carboy
+  1064,8,1,1,200,12000,carboy
+  """
+
+// Runs a scene with a carboy from each of three bottles, of 10, 5 and 12 L.
+pub fn with_carboys(requests: Str, scene: fn()) {
+  with_cruise(requests, () => {
+    write_file("c/analyses.csv", "analysis,destructive\nnutrients,yes\nDIC,yes\neDNA,yes\n")
+    set_labs([("Bergen", 5, "nutrients;eDNA"), ("Kiel", 2, "DIC")])
+    set_log(carboy_rows)
+    scene()
+  })
+}
+
 // Each lab is a name, a capacity and its analyses. Kiel's address is k@kiel.test, and so on.
 pub fn set_labs(labs: [(Str, Int, Str)]) {
   rows = labs.map(((name, capacity, analyses)) => {
@@ -61,6 +80,12 @@ pub fn broken_promise(conflict: Str) -> CommandResult {
     "mailed.json: {conflict}",
     "undo those edits, or use `release` once the lab has agreed to leave a sample alone",
   ])
+}
+
+// The reason that a request is unmet if these mailed rests, such as "1032 at Bergen", have its
+// water.
+pub fn emptied_by_rest(rests: Str) -> Text {
+  "its bottle has only 0 mL left; a `rest` was mailed for {rests}, so use `release` if the lab agrees"
 }
 
 // Expects plan, summary and send to print just these mistakes, and to mail and save nothing.
