@@ -15,6 +15,16 @@ test "label adds check digits" with scenarios {
   })
 }
 
+test "label goes on past what isn't a number" with scenarios {
+  with_tool(() => {
+    expect run_command("label 101 12x 0572") == CommandResult {
+      exit_code: 1,
+      stdout: "1010\n05724\n",
+      stderr: "manifests: \"12x\" isn't made of digits\n",
+    }
+  })
+}
+
 test "check rejects a mistyped identifier, and suggests corrections" with scenarios {
   with_tool(() => {
     expect run_command("check 5724") == CommandResult { stdout: "5724 is valid\n" }
@@ -22,6 +32,18 @@ test "check rejects a mistyped identifier, and suggests corrections" with scenar
       exit_code: 1,
       stdout: "5727 has the wrong check digit; one-digit corrections: 4727 5127 5797 5724\n5724 is valid\n",
     }
+  })
+}
+
+test "check gives each identifier its verdict, even one that is too short" with scenarios {
+  with_tool(() => {
+    stdout = """
+      1029 is valid
+      1092 has the wrong check digit; one-digit corrections: 0092 1392 1032 1093
+      "7" isn't an identifier, which is two or more digits
+
+      """
+    expect run_command("check 1029 1092 7") == CommandResult { exit_code: 1, stdout }
   })
 }
 

@@ -5,7 +5,8 @@ import server/scenarios {
 }
 import ../fixtures { files_with }
 import ./scene {
-  send_command, sent_to_bergen, sent_to_kiel, set_log, set_requests, usual_requests, with_cruise,
+  send_command, sent_to_bergen, sent_to_kiel, set_log, set_requests, usual_requests, with_carboys,
+  with_cruise,
 }
 
 test "send mails each lab its own samples, once" with scenarios {
@@ -71,6 +72,17 @@ test "send waits for --partial if a request is unmet, and skips a lab with no sa
     result = run_command("{send_command} --partial")
     expect result.exit_code == 0 and result.stdout == sent_to_kiel
     expect result.stderr.contains("optics on 1010 for Ann is unmet")
+  })
+}
+
+test "send names --partial if a bottle is short by half a milliliter" with scenarios {
+  with_carboys("Okafor,1010,nutrients,6000,\nLindqvist,1029,DIC,4000.5,\n", () => {
+    stderr = """
+      manifests: requests.csv:3: DIC on 1029 for Lindqvist is unmet: its bottle has only 4000 mL left
+      manifests: nothing was sent; to send without the unmet requests, add --partial
+
+      """
+    expect run_command(send_command) == CommandResult { exit_code: 3, stderr }
   })
 }
 

@@ -1,7 +1,8 @@
 // The reason that an unmet request is given.
 import server/scenarios { run_command }
 import ./scene {
-  carboy_rows, emptied_by_rest, send_command, set_labs, set_log, set_requests, with_carboys,
+  carboy_rows, emptied_by_rest, send_command, set_labs, set_log, set_record, set_requests,
+  with_carboys,
 }
 
 // Expects `plan` to show these assignments, in a line each, and to report one request as unmet.
@@ -72,6 +73,17 @@ test "a shortage names each mailed rest of its own bottle, and no other" with sc
         "1029 DIC 1000 Lindqvist Kiel",
       ],
       "5: nutrients on 1010 for Okafor is unmet: {why}",
+    )
+  })
+}
+
+test "a shortage names a mailed number that has been rewritten as a rest" with scenarios {
+  requests = "Okafor,1010,nutrients,rest,\nLindqvist,1029,DIC,500,\nTanaka,1029,eDNA,9600,\n"
+  with_carboys(requests, () => {
+    set_record("Bergen", [("1010", "nutrients", "Okafor", 9500)])
+    expect_one_unmet(
+      ["1010 nutrients 9500 Okafor Bergen", "1029 DIC 500 Lindqvist Kiel"],
+      "4: eDNA on 1029 for Tanaka is unmet: {emptied_by_rest("1010 at Bergen")}",
     )
   })
 }

@@ -4,7 +4,10 @@ import server/scenarios {
   CommandResult, check_all_or_nothing, check_concurrent, checkpoint, read_file, run_command,
   write_file,
 }
-import ./scene { send_command, sent_to_kiel, set_labs, set_requests, usual_requests, with_cruise }
+import ./scene {
+  send_command, sent_to_kiel, set_labs, set_record, set_requests, usual_requests, with_carboys,
+  with_cruise,
+}
 
 // Expects every command that uses the record to refuse this one, and to leave it as it is.
 fn expect_damaged(saved: Str) {
@@ -104,6 +107,40 @@ test "a mailed sample goes to another lab only after it's released" with scenari
       sent revision 2 to Kiel <k@kiel.test>, with 2 samples
 
       """
+  })
+}
+
+test "a release frees all of a sample's analyses, and its lab is then told that it has none"
+    with scenarios {
+  with_carboys("Okafor,1029,nutrients,50,Bergen\n", () => {
+    set_labs([("Bergen", 3, "nutrients"), ("Kiel", 2, "DIC;nutrients")])
+    set_record("Kiel", [("1029", "nutrients", "Okafor", 50), ("1029", "DIC", "Lindqvist", 500)])
+    expect run_command("release c kiel 1029")
+      == CommandResult { stdout: "released 2 assignments\n" }
+
+    stdout = """
+      would send revision 1 to Bergen <b@bergen.test>, with 1 sample
+      Subject: Cruise AT42: sample manifest for Bergen
+
+      This is the sample manifest for Bergen, from cruise AT42.
+
+      You are assigned 1 sample, for 1 analysis. Please do only what is listed,
+      and take no more than the volume given. The same table is attached.
+
+      sample  station  cast  bottle  depth_m  container  analysis   destructive  volume_ml  investigator
+      1029    7        1     1          1500  glass      nutrients  yes                 50  Okafor
+
+      would send revision 2 to Kiel <k@kiel.test>, with 0 samples
+      Subject: Cruise AT42: sample manifest for Kiel (revision 2)
+
+      This is the sample manifest for Kiel, from cruise AT42.
+      It is revision 2, and replaces all earlier ones.
+
+      No samples are assigned to you.
+
+
+      """
+    expect run_command("{send_command} --dry-run") == CommandResult { stdout }
   })
 }
 

@@ -2,7 +2,7 @@
 import server/scenarios { CommandResult, checkpoint, read_file, run_command }
 import ./scene {
   broken_promise, carboy_rows, emptied_by_rest, send_command, set_labs, set_log, set_ranges,
-  set_requests, with_carboys,
+  set_record, set_requests, with_carboys, with_cruise,
 }
 
 const numbered_requests = "Okafor,1010,nutrients,50,\nLindqvist,1029,DIC,500,\n"
@@ -123,6 +123,43 @@ test "a rest gets only the room that the others leave, and the summary counts it
   })
 }
 
+test "the trade that places a rest can make room for a numbered request" with scenarios {
+  requests = """
+    Tanaka,1032,salinity,200,
+    Okafor,1029,nutrients,50,
+    Lindqvist,1029,optics,100,
+    Lindqvist,1010,optics,100,
+    Reyes,1029,nutrients,rest,Bergen
+    """
+  with_cruise(requests, () => {
+    set_labs([
+      ("Bergen", 1, "nutrients;optics;salinity"),
+      ("Kiel", 1, "salinity;nutrients"),
+      ("Oslo", 1, "optics"),
+    ])
+    set_log("""
+      1010,7,1,1,1500,10000,60 mL HDPE
+      1029,7,1,1,1500,10000,1 L glass
+      1032,7,1,2,10.5,10000,250 mL glass
+      """)
+    stdout = """
+      sample  analysis     mL  investigator  lab
+      1032    salinity    200  Tanaka        Kiel
+      1029    nutrients    50  Okafor        Bergen
+      1029    optics      100  Lindqvist     Bergen
+      1010    optics      100  Lindqvist     Oslo
+      1029    nutrients  9750  Reyes         Bergen
+
+      lab     samples  capacity
+      Bergen        1         1
+      Kiel          1         1
+      Oslo          1         1
+
+      """
+    expect run_command("plan c") == CommandResult { stdout }
+  })
+}
+
 test "a lab is told its rest as a number, in the mail and in the attachment" with scenarios {
   with_carboys(rest_request + "Okafor,1010,nutrients,50,\n", () => {
     stdout = """
@@ -208,5 +245,14 @@ test "a mailed volume may be rewritten from or to rest only if it comes to the s
         "eDNA on 1032 for Reyes is promised to Bergen, but its volume was {refused_as} mL then"
       )
     }
+  })
+}
+
+test "a mailed number can't be rewritten as a rest that would now be larger" with scenarios {
+  with_carboys("Okafor,1010,nutrients,rest,\nLindqvist,1029,DIC,400,\n", () => {
+    set_record("Bergen", [("1010", "nutrients", "Okafor", 9500)])
+    expect run_command("summary c") == broken_promise(
+      "nutrients on 1010 for Okafor is promised to Bergen, but its volume was 9500 mL then"
+    )
   })
 }

@@ -70,6 +70,21 @@ pub fn set_requests(rows: Str) { write_file("c/requests.csv", files_with(rows).r
 
 pub fn set_ranges(rows: Str) { write_file("c/requests.csv", "{range_header}\n{rows}") }
 
+// Writes a record in which one lab has had revision 1, with these promises. Each is the sample,
+// analysis, investigator and volume of a destructive request that gave a number.
+pub fn set_record(lab: Str, promises: [(Str, Str, Str, Int)]) {
+  listed = promises.map(((sample, analysis, investigator, volume)) => """
+    \{"lab": "{lab}", "sample": "{sample}", "analysis": "{analysis}",
+    "investigator": "{investigator}", "volume_ml": {volume}, "is_destructive": true}
+    """)
+
+  saved = """
+    \{"promises": [{listed.join(", ")}],
+    "mailings": \{"{lab.lower_ascii()}": \{"revision": 1, "fingerprint": "old", "is_confirmed": true}}}
+    """
+  write_file("c/mailed.json", saved)
+}
+
 fn refusal(messages: [Text]) -> CommandResult {
   CommandResult { exit_code: 1, stderr: messages.map(message => "manifests: {message}\n").join("") }
 }
