@@ -5,9 +5,9 @@ import ./cruise { Bottle, Lab, Request }
 import ./draft { Draft }
 import ./plan { Plan }
 import ./sheet { Quantity }
+import ./turns { Turns }
 
-// Assigns the requests that can be met, earliest first, but each `rest` after all that give a
-// number. What is already assigned stays as it is.
+// Assigns the requests that can be met, each in its turn. What is already assigned stays as it is.
 pub fn complete(edit plan: Plan) {
   claim every request, lab in old plan.assignments { plan.assignments.get(request) == lab }
   claim identical(plan.cruise, old plan.cruise)
@@ -18,22 +18,23 @@ pub fn complete(edit plan: Plan) {
     (old plan.rests).has(request) or plan.is_emptied_for(request)
   }
 
-  draft = search(plan)
-  var rests = List<(Id<Request>, Id<Lab>)>()
+  labs = new_choices(plan, search(plan))
+  for request in Turns.of(plan.cruise, labs.keys()).in_order() {
+    plan.assign(request, labs[request]) catch _ { panic("a draft keeps to the rules") }
+  }
+}
+
+// Returns the draft's lab for each request that the plan lacks. They're in the order of the log,
+// which decides their order in mailed.json.
+fn new_choices(plan: Plan, draft: Draft) -> Map<Id<Request>, Id<Lab>> {
+  var labs = Map<Id<Request>, Id<Lab>>()
   for sample in plan.cruise.samples.by_id.ids() {
     for (request, lab) in draft.placed(sample) {
-      if plan.assignments.has(request) { continue }
-      if plan.cruise.requests.at(request).volume is :rest {
-        rests.push((request, lab))
-      } else {
-        plan.assign(request, lab) catch _ { panic("a draft keeps to the rules") }
-      }
+      if not plan.assignments.has(request) { labs[request] = lab }
     }
   }
 
-  for (request, lab) in rests {
-    plan.assign(request, lab) catch _ { panic("a draft keeps to the rules") }
-  }
+  labs
 }
 
 fn search(plan: Plan) -> Draft {
@@ -49,9 +50,9 @@ fn search(plan: Plan) -> Draft {
   }
 
   var water = Map.of(cruise.bottles.by_id.ids(), bottle => (bottle, plan.water_left(bottle)))
-  open = requests.filter(request => not plan.assignments.has(request))
-  var numbered = open.filter(request => cruise.requests.at(request).volume is not :rest)
-  rests = open.filter(request => cruise.requests.at(request).volume is :rest)
+  turns = Turns.of(cruise, requests.filter(request => not plan.assignments.has(request)))
+  var numbered = copy turns.numbered
+  rests = turns.rest_requests
   grant_all(plan, edit numbered, edit draft, edit water)
   if rests.is_empty() { return draft }
 

@@ -4,6 +4,7 @@ import unicode
 import ./cruise { Bottle, Request }
 import ./plan { Plan }
 import ./sheet { Quantity, quantity_text }
+import ./turns { Turns }
 
 // Returns a table of the assignments, in the order of the requests, and one of each lab's load.
 pub fn tables(plan: Plan) -> Text {
@@ -81,7 +82,7 @@ fn reasons_in_turn(plan: Plan) -> Map<Id<Request>, Text> {
   }
 
   rests = mailed_rests(plan)
-  for id in requests.by_id.ids().sorted_by(id => requests.at(id).volume is :rest) {
+  for id in Turns.of(plan.cruise, requests.by_id.ids()).in_order() {
     if plan.mailed.has(id) { continue }
     if plan.assignments.get(id) is some(lab) {
       so_far.assign(id, lab) catch _ { panic("part of a plan keeps to the rules") }
