@@ -48,8 +48,8 @@ pub fn make_plan(folder: Path, mailed: Record) -> Plan {
 
   // A `rest` that isn't promised is all that the other assignments leave in its bottle.
   claim if succeeds {
-    last Record.promised_plan returned promised and every request, _ in result.rests {
-      promised.rests.has(request) or result.is_emptied_for(request)
+    last Record.promised_plan returned promised and every request, _ in result.rest_volumes {
+      promised.rest_volumes.has(request) or result.is_emptied_for(request)
     }
   }
 

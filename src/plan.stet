@@ -7,7 +7,7 @@ import ./sheet { Quantity }
 pub type Plan {
   pub readonly cruise: Cruise,
   pub readonly assignments: Map<Id<Request>, Id<Lab>> = Map(),
-  pub readonly rests: Map<Id<Request>, Quantity> = Map(),  // what each assigned `rest` comes to
+  pub readonly rest_volumes: Map<Id<Request>, Quantity> = Map(),  // of each assigned `rest`
   pub readonly mailed: Set<Id<Request>> = Set(),  // the assignments that an earlier plan settled
 
   // These follow from the assignments, and are kept so that `assign` needn't search.
@@ -25,9 +25,10 @@ pub type Plan {
 
   // A `rest` has a volume just if it's assigned, and that is more than nothing.
   claim every id: Id<Request> {
-    @rests.has(id) == (@assignments.has(id) and @cruise.requests.get(id)?.volume is some(:rest))
+    @rest_volumes.has(id)
+      == (@assignments.has(id) and @cruise.requests.get(id)?.volume is some(:rest))
   }
-  claim every _, volume in @rests { volume > 0 }
+  claim every _, volume in @rest_volumes { volume > 0 }
 
   // All of a sample's destructive analyses are at one lab.
   claim every request, lab in @assignments {
@@ -38,7 +39,8 @@ pub type Plan {
 
   // What is taken from a bottle is no more than it held.
   claim every bottle: Id<Bottle> {
-    taken_from(bottle, @cruise, @rests, @assignments.keys()) == (@drawn.get(bottle) else 0).units
+    taken_from(bottle, @cruise, @rest_volumes, @assignments.keys())
+      == (@drawn.get(bottle) else 0).units
   }
   claim every bottle, taken in @drawn {
     @cruise.bottles.get(bottle) is some(logged) and 0 <= taken <= logged.volume
@@ -58,22 +60,26 @@ pub type Plan {
 spec fn taken_from(
   bottle: Id<Bottle>,
   cruise: Cruise,
-  rests: Map<Id<Request>, Quantity>,
+  rest_volumes: Map<Id<Request>, Quantity>,
   requests: [Id<Request>],
 ) -> Int {
-  requests.sum(request => taken_by(request, bottle, cruise, rests))
+  requests.sum(request => taken_by(request, bottle, cruise, rest_volumes))
 }
 
 spec fn taken_by(
   request: Id<Request>,
   bottle: Id<Bottle>,
   cruise: Cruise,
-  rests: Map<Id<Request>, Quantity>,
+  rest_volumes: Map<Id<Request>, Quantity>,
 ) -> Int {
   asked = cruise.requests.get(request) else return 0
   sample = cruise.samples.get(asked.sample) else return 0
   if sample.bottle != bottle { return 0 }
-  if asked.volume is :exactly(volume) { volume.units } else { (rests.get(request) else 0).units }
+  if asked.volume is :exactly(volume) {
+    volume.units
+  } else {
+    (rest_volumes.get(request) else 0).units
+  }
 }
 
 // Whether the assignments take every drop of the bottle that this request's sample came from.
@@ -81,7 +87,8 @@ pub spec fn Plan.is_emptied_for(self, request: Id<Request>) -> Bool {
   @cruise.requests.get(request) is some(asked)
     and @cruise.samples.get(asked.sample) is some(sample)
     and @cruise.bottles.get(sample.bottle) is some(logged)
-    and taken_from(sample.bottle, @cruise, @rests, @assignments.keys()) == logged.volume.units
+    and taken_from(sample.bottle, @cruise, @rest_volumes, @assignments.keys())
+      == logged.volume.units
 }
 
 pub type Refusal =
@@ -102,9 +109,13 @@ pub fn Plan.sample_count(self, lab: Id<Lab>) -> Size { @shipments.get(lab)?.size
 // Returns what an assigned request takes from its bottle.
 pub fn Plan.volume(self, request: Id<Request>) -> Quantity {
   // It's the number that counts against the bottle.
-  claim result.units == taken_by(request, @cruise.bottle_of(request), @cruise, @rests)
+  claim result.units == taken_by(request, @cruise.bottle_of(request), @cruise, @rest_volumes)
 
-  if @cruise.requests.at(request).volume is :exactly(volume) { volume } else { @rests[request] }
+  if @cruise.requests.at(request).volume is :exactly(volume) {
+    volume
+  } else {
+    @rest_volumes[request]
+  }
 }
 
 // Returns what a request would take if it were assigned now.
@@ -156,11 +167,11 @@ pub fn Plan.assign(edit self, request: Id<Request>, lab: Id<Lab>, settled: Quant
 
   claim identical(@cruise, old @cruise)
   claim every other: Id<Request> {
-    other == request or @rests.get(other) == (old @rests).get(other)
+    other == request or @rest_volumes.get(other) == (old @rest_volumes).get(other)
   }
 
   // A `rest` keeps its settled volume, or else empties its bottle. No bottle gets water back.
-  claim if succeeds and @rests.get(request) is some(volume) {
+  claim if succeeds and @rest_volumes.get(request) is some(volume) {
     if settled is some(kept) { volume == kept } else { @is_emptied_for(request) }
   }
 
@@ -174,7 +185,7 @@ pub fn Plan.assign(edit self, request: Id<Request>, lab: Id<Lab>, settled: Quant
   volume = @volume_wanted(asked, settled)
   @assignments[request] = lab
   if settled is not none { @mailed.add(request) }
-  if asked.volume is :rest { @rests[request] = volume }
+  if asked.volume is :rest { @rest_volumes[request] = volume }
   @drawn.get_or_insert(@cruise.samples.at(asked.sample).bottle, 0) += volume
   @shipments.get_or_insert(lab, Set()).add(asked.sample)
   if asked.analysis.is_destructive { @destroyers[asked.sample] = lab }
@@ -197,7 +208,7 @@ pub proof fn no_sample_is_destroyed_at_two_labs(plan: Plan, a: Id<Request>, b: I
 
 pub proof fn no_bottle_is_overdrawn(plan: Plan, bottle: Id<Bottle>) {
   require plan.cruise.bottles.has(bottle)
-  claim taken_from(bottle, plan.cruise, plan.rests, plan.assignments.keys())
+  claim taken_from(bottle, plan.cruise, plan.rest_volumes, plan.assignments.keys())
     <= plan.cruise.bottles.at(bottle).volume.units
 }
 

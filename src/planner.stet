@@ -13,9 +13,9 @@ pub fn complete(edit plan: Plan) {
   claim identical(plan.cruise, old plan.cruise)
 
   // An earlier `rest` keeps its volume, and a new one leaves nothing in its bottle.
-  claim every request, volume in old plan.rests { plan.rests.get(request) == volume }
-  claim every request, _ in plan.rests {
-    (old plan.rests).has(request) or plan.is_emptied_for(request)
+  claim every request, volume in old plan.rest_volumes { plan.rest_volumes.get(request) == volume }
+  claim every request, _ in plan.rest_volumes {
+    (old plan.rest_volumes).has(request) or plan.is_emptied_for(request)
   }
 
   labs = new_choices(plan, search.draft_for(plan))

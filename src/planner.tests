@@ -85,7 +85,7 @@ test "a numbered request gets a place that a rest frees, and its water too" {
     """
   plan = planned(requests, labs)
   expect lab_names(plan).join(" ") == chosen
-  expect plan.rests.values().map(quantity_text).join(" ") == rests
+  expect plan.rest_volumes.values().map(quantity_text).join(" ") == rests
 }
 
 const full_labs = "Bergen,b@bergen.test,1,nutrients;salinity\nKiel,k@kiel.test,1,nutrients\n"

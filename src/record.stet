@@ -76,7 +76,11 @@ pub spec fn describes(promise: Promise, plan: Plan, id: Id<Request>, lab: Id<Lab
 // Whether the request asks for this volume, or is a `rest` that comes to it.
 pub spec fn has_volume(plan: Plan, id: Id<Request>, volume: Quantity) -> Bool {
   request = plan.cruise.requests.get(id) else return false
-  if request.volume is :exactly(asked) { asked == volume } else { plan.rests.get(id) == volume }
+  if request.volume is :exactly(asked) {
+    asked == volume
+  } else {
+    plan.rest_volumes.get(id) == volume
+  }
 }
 
 // Whether every assignment of the plan is among the promises.
@@ -230,11 +234,11 @@ pub fn Record.promised_plan(self, take cruise: Cruise) -> Plan {
 // Fails if a mailed number has been rewritten as a `rest` that comes to something else. That takes
 // the completed plan, since it depends on which of the numbered requests are met.
 pub fn Record.check_rests(self, plan: Plan) {
-  if plan.rests.is_empty() { return }
+  if plan.rest_volumes.is_empty() { return }
 
   cruise = plan.cruise
   var left = Map<Id<Bottle>, Quantity>()
-  for id, volume in plan.rests {
+  for id, volume in plan.rest_volumes {
     bottle = cruise.bottle_of(id)
     left.get_or_insert(bottle, plan.water_left(bottle)) += volume
   }
@@ -242,7 +246,10 @@ pub fn Record.check_rests(self, plan: Plan) {
   messages = @promises.filter(promise => promise.is_rest != true).filter_map(promise => {
     id = cruise.find_request(promise.sample, promise.analysis, promise.investigator)
       else panic("the plan keeps every promise")
-    if not plan.rests.has(id) or left[cruise.bottle_of(id)] == promise.volume_ml { return none }
+    if not plan.rest_volumes.has(id) or left[cruise.bottle_of(id)] == promise.volume_ml {
+      return none
+    }
+
     changed_volume(promise).message(promise)
   })
 

@@ -81,48 +81,49 @@ fn reasons_in_turn(plan: Plan) -> Map<Id<Request>, Text> {
     }
   }
 
-  rests = mailed_rests(plan)
+  holders = rest_holders(plan)
   for id in Turns.of(plan.cruise, requests.by_id.ids()).in_order() {
     if plan.mailed.has(id) { continue }
     if plan.assignments.get(id) is some(lab) {
       so_far.assign(id, lab) catch _ { panic("part of a plan keeps to the rules") }
     } else {
-      reasons[id] = obstacle(so_far, id, rests.get(plan.cruise.bottle_of(id)) else [])
+      reasons[id] = obstacle(so_far, id, holders.get(plan.cruise.bottle_of(id)) else [])
     }
   }
 
   reasons
 }
 
-// Returns the sample and the lab of each bottle's mailed `rest` requests.
-fn mailed_rests(plan: Plan) -> Map<Id<Bottle>, List<Text>> {
+// Returns who holds each bottle's mailed `rest` requests, in phrases such as "1032 at Bergen".
+fn rest_holders(plan: Plan) -> Map<Id<Bottle>, List<Text>> {
   cruise = plan.cruise
-  var rests = Map<Id<Bottle>, List<Text>>()
-  for id in cruise.requests.by_id.ids().filter(id => plan.rests.has(id) and plan.mailed.has(id)) {
+  var holders = Map<Id<Bottle>, List<Text>>()
+  for id in cruise.requests.by_id.ids()
+      .filter(id => plan.rest_volumes.has(id) and plan.mailed.has(id)) {
     sample = cruise.samples.at(cruise.requests.at(id).sample)
     lab = cruise.labs.at(plan.assignments[id])
-    rests.get_or_insert(sample.bottle, []).push_unique("{sample.identifier} at {lab.name}")
+    holders.get_or_insert(sample.bottle, []).push_unique("{sample.identifier} at {lab.name}")
   }
 
-  rests
+  holders
 }
 
-fn shortage(left: Quantity, rests: [Text]) -> Text {
+fn shortage(left: Quantity, holders: [Text]) -> Text {
   why = "its bottle has only {quantity_text(left)} mL left"
-  if rests.is_empty() { return why }
-  "{why}; a `rest` was mailed for {rests.join(" and ")}, so use `release` if the lab agrees"
+  if holders.is_empty() { return why }
+  "{why}; a `rest` was mailed for {holders.join(" and ")}, so use `release` if the lab agrees"
 }
 
-// Returns why a request was left unmet, given the plan up to its turn and its bottle's mailed
-// rests.
-fn obstacle(plan: Plan, id: Id<Request>, rests: [Text]) -> Text {
+// Returns why a request was left unmet, given the plan up to its turn and the `rest_holders` of
+// its bottle.
+fn obstacle(plan: Plan, id: Id<Request>, holders: [Text]) -> Text {
   labs = plan.cruise.labs
   var full = List<Text>(), destroyer: Text? = none
   for lab in labs.by_id.ids() {
     match plan.refusal(id, lab) {
       some(:already_assigned) => panic("only unmet requests are explained")
       some(:not_accepted) => {}
-      some(:too_little_water(left)) => return shortage(left, rests)
+      some(:too_little_water(left)) => return shortage(left, holders)
       some(:destroyed_at(other)) => destroyer = labs.at(other).name
 
       // The earlier requests are at their final labs. If this one has room, they have been moved
