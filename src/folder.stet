@@ -3,9 +3,9 @@ import io
 import ./inputs
 import ./plan { Plan }
 import ./planner
-import ./record { Record }
+import ./record { Record, check_is_whole, file_name, is_kept }
 
-fn record_path(folder: Path) -> Path { "{folder}/{record.file_name}" }
+fn record_path(folder: Path) -> Path { "{folder}/{file_name}" }
 
 pub fn load_record(folder: Path) -> Record {
   claim before io.read(path, _) { path == record_path(folder) }
@@ -20,25 +20,25 @@ pub fn load_record(folder: Path) -> Record {
     return Record.new()
   }
 
-  mailed = Record.decode(saved)
-  record.check_is_whole(saved)
-  mailed
+  record = Record.decode(saved)
+  check_is_whole(saved)
+  record
 }
 
 // The caller has to hold the folder's lock, from before it loaded the record.
-pub fn save_record(folder: Path, mailed: Record) {
+pub fn save_record(folder: Path, record: Record) {
   claim if succeeds {
     any io.save(path, saved, durable) returned _ {
-      path == record_path(folder) and saved == mailed.encode().bytes and durable
+      path == record_path(folder) and saved == record.encode().bytes and durable
     }
   }
 
-  io.save(record_path(folder), mailed.encode())
+  io.save(record_path(folder), record.encode())
 }
 
-pub fn make_plan(folder: Path, mailed: Record) -> Plan {
+pub fn make_plan(folder: Path, record: Record) -> Plan {
   claim if succeeds {
-    every promise in mailed.promises { record.is_kept(promise, result) }
+    every promise in record.promises { is_kept(promise, result) }
   }
 
   // The plan is for a cruise that was read without a mistake.
@@ -48,8 +48,8 @@ pub fn make_plan(folder: Path, mailed: Record) -> Plan {
 
   // A `rest` that isn't promised is all that the other assignments leave in its bottle.
   claim if succeeds {
-    last Record.promised_plan returned promised and every request, _ in result.rest_volumes {
-      promised.rest_volumes.has(request) or result.is_emptied_for(request)
+    last Record.promised_plan returned kept and every request, _ in result.rest_volumes {
+      kept.rest_volumes.has(request) or result.is_emptied_for(request)
     }
   }
 
@@ -60,8 +60,8 @@ pub fn make_plan(folder: Path, mailed: Record) -> Plan {
     requests: io.read_text("{folder}/requests.csv"),
   }
 
-  var plan = mailed.promised_plan(inputs.read_cruise(files))
+  var plan = record.promised_plan(inputs.read_cruise(files))
   planner.complete(edit plan)
-  mailed.check_rests(plan)
+  record.check_rests(plan)
   plan
 }

@@ -6,14 +6,14 @@ import server/mail
 import ./folder { save_record }
 import ./manifest { Manifest }
 import ./plan { Plan }
-import ./record { Mailing, Record }
+import ./record { Mailing, Record, holds_plan, keeps_all }
 
 pub data Letter { lab: Text, mailing: Mailing, mail: smtp.Mail, summary: Text }
 
 // Returns a letter for each lab that isn't known to have its current manifest.
 pub fn letters_due(
   plan: Plan,
-  mailed: Record,
+  record: Record,
   sender: smtp.Address,
   cruise_name: Str,
 ) -> List<Letter> {
@@ -30,7 +30,7 @@ pub fn letters_due(
     lab = manifest.lab
     fingerprint = manifest.fingerprint(cruise_name)
     revision =
-      try revision_due(mailed.latest_mailing(lab.name), fingerprint, manifest.entries.is_empty())
+      try revision_due(record.latest_mailing(lab.name), fingerprint, manifest.entries.is_empty())
     samples = manifest.sample_count().with_noun("sample", "samples")
     Letter {
       lab: lab.name,
@@ -73,30 +73,29 @@ pub fn deliver(
   relay: mail.Relay,
   letter: Letter,
   plan: Plan,
-  edit mailed: Record,
+  edit record: Record,
   folder: Path,
 ) -> Delivery {
-  proved require record.keeps_all(plan, mailed.promises)
-  claim record.keeps_all(plan, mailed.promises)
-  claim mailed.promises == old mailed.promises or record.holds_plan(mailed.promises, plan)
+  proved require keeps_all(plan, record.promises)
+  claim keeps_all(plan, record.promises)
+  claim record.promises == old record.promises or holds_plan(record.promises, plan)
   claim before mail.try_send_smtp_if(m: sent) { sent == letter.mail }
   claim if result.verdict is :done(_) { mail.try_send_smtp_if returned :done(_) }
 
   // No save drops a promise. It has those that there were, or the whole of a plan that keeps them.
   claim before save_record(to, saved) {
-    to == folder
-      and (saved.promises == old mailed.promises or record.holds_plan(saved.promises, plan))
+    to == folder and (saved.promises == old record.promises or holds_plan(saved.promises, plan))
   }
 
   verdict = mail.try_send_smtp_if(relay, "", copy letter.mail, mail.Options {}, confirm: () => {
-    invariant record.keeps_all(plan, mailed.promises)
+    invariant keeps_all(plan, record.promises)
 
-    commit(letter, plan, edit mailed, folder)
+    commit(letter, plan, edit record, folder)
   })
 
   if verdict is :done(_) {
-    mailed.note_mailing(letter.lab, Mailing { ..letter.mailing, is_confirmed: true })
-    save_record(folder, mailed) catch e { return Delivery { verdict, unsaved: e } }
+    record.note_mailing(letter.lab, Mailing { ..letter.mailing, is_confirmed: true })
+    save_record(folder, record) catch e { return Delivery { verdict, unsaved: e } }
   }
 
   Delivery { verdict }
@@ -116,17 +115,17 @@ pub fn why_busy(e: error.Error) -> Text {
 }
 
 // Makes the plan binding, and returns whether the letter may leave.
-fn commit(letter: Letter, plan: Plan, edit mailed: Record, folder: Path) -> Bool {
-  proved require record.keeps_all(plan, mailed.promises)
-  claim record.keeps_all(plan, mailed.promises) and record.holds_plan(mailed.promises, plan)
+fn commit(letter: Letter, plan: Plan, edit record: Record, folder: Path) -> Bool {
+  proved require keeps_all(plan, record.promises)
+  claim keeps_all(plan, record.promises) and holds_plan(record.promises, plan)
   claim if succeeds {
     result and any save_record(to, saved) returned _ {
-      to == folder and record.holds_plan(saved.promises, plan)
+      to == folder and holds_plan(saved.promises, plan)
     }
   }
 
-  mailed.promise(plan)
-  mailed.note_mailing(letter.lab, letter.mailing)
-  save_record(folder, mailed) catch e { fail error.other("the record can't be saved: {e}") }
+  record.promise(plan)
+  record.note_mailing(letter.lab, letter.mailing)
+  save_record(folder, record) catch e { fail error.other("the record can't be saved: {e}") }
   true
 }

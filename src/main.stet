@@ -9,7 +9,7 @@ import server/mail
 import ./folder { load_record, make_plan, save_record }
 import ./mailer
 import ./plan { Plan }
-import ./record
+import ./record { holds_plan, is_named, keeps_all }
 import ./report
 import ./sample_id
 import ./sheet { Mistakes }
@@ -158,8 +158,8 @@ fn send(folder: Path, options: Send) -> Outcome {
       and identical(made, plan)
       and last load_record(from) returned loaded
       and from == to
-      and record.keeps_all(plan, loaded.promises)
-      and (current.promises == loaded.promises or record.holds_plan(current.promises, plan))
+      and keeps_all(plan, loaded.promises)
+      and (current.promises == loaded.promises or holds_plan(current.promises, plan))
   }
 
   // The letters are that plan's. If the relay hasn't taken them all, the outcome says so.
@@ -199,15 +199,15 @@ fn send(folder: Path, options: Send) -> Outcome {
 
   sender = smtp.Address.parse(options.from) else fail error.other("--from isn't an email address")
   _lock = io.lock("{folder}/")
-  var mailed = load_record(folder)
-  plan = make_plan(folder, mailed)
+  var record = load_record(folder)
+  plan = make_plan(folder, record)
 
   if report_unmet(plan) and not options.partial {
     complain("nothing was sent; to send without the unmet requests, add --partial")
     return :unmet
   }
 
-  letters = mailer.letters_due(plan, mailed, sender, options.cruise)
+  letters = mailer.letters_due(plan, record, sender, options.cruise)
   if letters.is_empty() { Console.print("no lab needs a new manifest") }
   if options.dry_run {
     for letter in letters { io.write_stdout(letter.preview()) }
@@ -223,7 +223,7 @@ fn send(folder: Path, options: Send) -> Outcome {
       }
     }
 
-    delivery = mailer.deliver(relay, letter, plan, edit mailed, folder)
+    delivery = mailer.deliver(relay, letter, plan, edit record, folder)
     match delivery.verdict {
       :done(_) => Console.print("sent {letter.summary}")
       :give_up(e, _) | :retry(e) => {
@@ -256,16 +256,15 @@ fn release(folder: Path, lab: Str, samples: [Text]) -> Outcome {
   claim before save_record(to, saved) {
     last load_record(from) returned loaded
       and from == to
-      and saved.promises
-        == loaded.promises.filter(promise => not record.is_named(promise, lab, samples))
+      and saved.promises == loaded.promises.filter(promise => not is_named(promise, lab, samples))
   }
 
   claim if succeeds { save_record returned _ }
 
   _lock = io.lock("{folder}/")
-  var mailed = load_record(folder)
-  count = mailed.release(lab, samples)
-  save_record(folder, mailed)
+  var record = load_record(folder)
+  count = record.release(lab, samples)
+  save_record(folder, record)
   Console.print("released {count.with_noun("assignment", "assignments")}")
   :done
 }

@@ -8,7 +8,7 @@ pub type Plan {
   pub readonly cruise: Cruise,
   pub readonly assignments: Map<Id<Request>, Id<Lab>> = Map(),
   pub readonly rest_volumes: Map<Id<Request>, Quantity> = Map(),  // of each assigned `rest`
-  pub readonly mailed: Set<Id<Request>> = Set(),  // the assignments that an earlier plan settled
+  pub readonly promised: Set<Id<Request>> = Set(),  // the assignments that are in the record
 
   // These follow from the assignments, and are kept so that `assign` needn't search.
   drawn: Map<Id<Bottle>, Quantity> = Map(),
@@ -184,7 +184,7 @@ pub fn Plan.assign(edit self, request: Id<Request>, lab: Id<Lab>, settled: Quant
   asked = @cruise.requests.at(request)
   volume = @volume_wanted(asked, settled)
   @assignments[request] = lab
-  if settled is not none { @mailed.add(request) }
+  if settled is not none { @promised.add(request) }
   if asked.volume is :rest { @rest_volumes[request] = volume }
   @drawn.get_or_insert(@cruise.samples.at(asked.sample).bottle, 0) += volume
   @shipments.get_or_insert(lab, Set()).add(asked.sample)

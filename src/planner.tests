@@ -11,10 +11,10 @@ fn lab_names(plan: Plan) -> List<Text> {
   })
 }
 
-// `mailed` has the position of each request that is assigned already, and that of its lab.
-fn planned(requests: Str, labs: Str = usual_labs, mailed: [(Int, Int)] = []) -> Plan {
+// `promised` has the position of each request that is assigned already, and that of its lab.
+fn planned(requests: Str, labs: Str = usual_labs, promised: [(Int, Int)] = []) -> Plan {
   var plan = Plan.new(inputs.read_cruise(files_with(requests, labs)))
-  for (request, lab) in mailed {
+  for (request, lab) in promised {
     id = plan.cruise.requests.by_id.id_at(request)
     :exactly(settled) = plan.cruise.requests.at(id).volume else panic("it gives a number")
     plan.assign(id, plan.cruise.labs.by_id.id_at(lab), settled)
@@ -122,7 +122,7 @@ test "a request that names its lab isn't traded" {
   expect labs_chosen(requests, full_labs) == "Bergen Kiel -"
 }
 
-test "a request that was mailed isn't traded" {
+test "a request that was promised isn't traded" {
   requests = "A,1010,nutrients,50,\nA,1029,nutrients,50,\nB,1029,salinity,200,\n"
   expect lab_names(planned(requests, full_labs, [each((0, 0), (1, 1))])) == ["Bergen", "Kiel", "-"]
 }
@@ -144,7 +144,7 @@ fn SmallLab.does(self, kind: Kind) -> Bool { @first == kind or @others.has(kind)
 fn generated_plan(
   labs: [SmallLab],
   wishes: [Wish],
-  mailed: [(Int, Int)] = [],
+  promised: [(Int, Int)] = [],
   rests: [Int] = [],
 ) -> Plan {
   var lab_rows = "", request_rows = ""
@@ -159,7 +159,7 @@ fn generated_plan(
     request_rows.add("PI {at},{identifiers[wish.sample]},{wish.kind.name},{volume},{only_lab}\n")
   }
 
-  planned(request_rows, lab_rows, mailed)
+  planned(request_rows, lab_rows, promised)
 }
 
 // This is the spec's rules, on pairs of a wish and its lab. It uses none of the program's code.
@@ -269,9 +269,9 @@ fn crowded_cruise(edit rng: random.Rng) -> (List<SmallLab>, List<Wish>) {
 }
 
 // Returns the position of each wish that is met, with its lab.
-fn met_wishes(labs: [SmallLab], wishes: [Wish], mailed: [(Int, Int)]) -> List<(Int, Int)> {
+fn met_wishes(labs: [SmallLab], wishes: [Wish], promised: [(Int, Int)]) -> List<(Int, Int)> {
   var met = List<(Int, Int)>()
-  for at, name in lab_names(generated_plan(labs, wishes, mailed)) {
+  for at, name in lab_names(generated_plan(labs, wishes, promised)) {
     if name.to_int() is some(lab) { met.push((at, lab)) }
   }
 
@@ -283,13 +283,13 @@ test "no trade breaks a rule or undoes a request, and none is left that would me
 ) {
   var rng = random.stream(seed, each(0..5))
   (labs, wishes) = crowded_cruise(edit rng)
-  mailed = met_wishes(labs, wishes[..rng.below(3)], [])
-  met = met_wishes(labs, wishes, mailed)
-  expect mailed.all(pair => met.has(pair))
+  promised = met_wishes(labs, wishes[..rng.below(3)], [])
+  met = met_wishes(labs, wishes, promised)
+  expect promised.all(pair => met.has(pair))
 
-  // From here on, a mailed wish counts as naming its lab.
+  // From here on, a promised wish counts as naming its lab.
   granted = met.map(((at, lab)) => {
-    (if mailed.has((at, lab)) { Wish { ..wishes[at], only_lab: lab } } else { wishes[at] }, lab)
+    (if promised.has((at, lab)) { Wish { ..wishes[at], only_lab: lab } } else { wishes[at] }, lab)
   })
 
   expect is_allowed(labs, granted)
@@ -298,7 +298,7 @@ test "no trade breaks a rule or undoes a request, and none is left that would me
 
   // While each wish in turn is met with all those before it, the later ones can't undo that.
   for at in 1..wishes.size {
-    if met_wishes(labs, wishes[..at + 1], mailed).size <= at { break }
+    if met_wishes(labs, wishes[..at + 1], promised).size <= at { break }
     expect is_met[at]
   }
 }
@@ -388,23 +388,23 @@ test "an unmet request has the reason that it would have if nothing were planned
     (copy even_labs[..], copy even_wishes[..])
   }
 
-  // The last rows are the ones that were mailed.
+  // The last rows are the ones that were promised.
   cut = 8 - rng.below(3)
-  mailed = met_wishes(labs, wishes[cut..], []).map(((at, lab)) => (cut + at, lab))
+  promised = met_wishes(labs, wishes[cut..], []).map(((at, lab)) => (cut + at, lab))
   positions = List.filled_by(8, at => at)
   rests = positions[..cut].filter(_ => rng.chance(0.2))
-  plan = generated_plan(labs, wishes, mailed, rests)
+  plan = generated_plan(labs, wishes, promised, rests)
   chosen = lab_names(plan)
 
   for at in positions.filter(at => chosen[at] == "-") {
     kept = positions.filter(other => {
-      mailed.any(pair => pair.0 == other) or (rests.has(other), other) <= (rests.has(at), at)
+      promised.any(pair => pair.0 == other) or (rests.has(other), other) <= (rests.has(at), at)
     })
 
     alone = generated_plan(
       labs,
       kept.map(other => wishes[other]),
-      mailed.filter_map(((other, lab)) => (try kept.find(other), lab)),
+      promised.filter_map(((other, lab)) => (try kept.find(other), lab)),
       rests.filter_map(other => kept.find(other)),
     )
 

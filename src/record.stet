@@ -1,5 +1,6 @@
-// What the labs have been told. A lab may act on its manifest at once, so an assignment that has
-// been mailed has to stay in every later plan, however the files are edited.
+// What the labs have been told. A lab may act on its manifest at once, so an assignment that `send`
+// has saved here is a promise. It has to stay in every later plan, however the files are edited.
+// README.md calls such an assignment mailed, and the code calls it promised.
 import idmap { Id }
 import json { Json }
 import unicode
@@ -231,8 +232,8 @@ pub fn Record.promised_plan(self, take cruise: Cruise) -> Plan {
   fail undone_by_edits(messages)
 }
 
-// Fails if a mailed number has been rewritten as a `rest` that comes to something else. That takes
-// the completed plan, since it depends on which of the numbered requests are met.
+// Fails if a promised number has been rewritten as a `rest` that comes to something else. That
+// takes the completed plan, since it depends on which of the numbered requests are met.
 pub fn Record.check_rests(self, plan: Plan) {
   if plan.rest_volumes.is_empty() { return }
 
@@ -302,27 +303,27 @@ table explain(refusal: Refusal) -> Str {
   :no_room             => "that lab's capacity is now too small"
 }
 
-// The harm that the record is there to prevent. A plan is mailed and `saved`. The files are then
+// The harm that the record is there to prevent. The `earlier` plan is `saved`. The files are then
 // edited in any way, and other samples may be released. While this sample's promises are still
 // `standing`, no later plan has a second lab destroy it.
-pub proof fn no_mailed_sample_is_destroyed_elsewhere(
+pub proof fn no_promised_sample_is_destroyed_elsewhere(
   sample: Text,
-  mailed: Plan,
+  earlier: Plan,
   first: Id<Request>,
   saved: [Promise],
   standing: [Promise],
   later: Plan,
   second: Id<Request>,
 ) {
-  require destroys(mailed, first, sample), holds_plan(saved, mailed)
+  require destroys(earlier, first, sample), holds_plan(saved, earlier)
   require every promise in saved { promise.sample != sample or is_among(promise, standing) }
   require destroys(later, second, sample), keeps_all(later, standing)
-  claim later.cruise.find_lab(mailed.cruise.labs.at(mailed.assignments[first]).name)
+  claim later.cruise.find_lab(earlier.cruise.labs.at(earlier.assignments[first]).name)
     == later.assignments[second]
 
-  lab = mailed.assignments[first]
-  prove any promise in saved { describes(promise, mailed, first, lab) }
-  if saved.first_where(promise => describes(promise, mailed, first, lab)) is some(promise) {
+  lab = earlier.assignments[first]
+  prove any promise in saved { describes(promise, earlier, first, lab) }
+  if saved.first_where(promise => describes(promise, earlier, first, lab)) is some(promise) {
     prove is_among(promise, standing)
     if standing.first_where(renewed => is_same(renewed, promise)) is some(renewed) {
       goes_to_promised_lab(renewed, later, second)

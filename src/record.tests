@@ -2,7 +2,7 @@ import ./fixtures { files_with }
 import ./inputs { Files }
 import ./planner
 
-const mailed = "Ann,1010,nutrients,600,\n"
+const first_request = "Ann,1010,nutrients,600,\n"
 
 fn Record.full_plan(self, files: Files) -> Plan {
   var plan = @promised_plan(inputs.read_cruise(files))
@@ -10,10 +10,10 @@ fn Record.full_plan(self, files: Files) -> Plan {
   plan
 }
 
-// Bergen is promised the one request in `mailed`.
+// Bergen is promised the one request in `first_request`.
 fn first_record() -> Record {
   var record = Record.new()
-  record.promise(record.full_plan(files_with(mailed)))
+  record.promise(record.full_plan(files_with(first_request)))
   Record.decode(record.encode())
 }
 
@@ -36,15 +36,15 @@ test "a promise outranks new requests for its sample and for its water" {
 }
 
 test "files that would break a promise are refused" {
-  usual = files_with(mailed)
+  usual = files_with(first_request)
   expect conflict_with(usual) == "none"
   expect conflict_with(files_with("")) == "it's no longer requested"
   expect conflict_with(files_with("Ann,1010,nutrients,5,\n")) == "its volume was 600 mL then"
   expect conflict_with(files_with("Ann,1010,nutrients,600,Kiel\n"))
     == "the files no longer let that lab do it"
-  expect conflict_with(files_with(mailed, "Kiel,k@kiel.test,2,nutrients"))
+  expect conflict_with(files_with(first_request, "Kiel,k@kiel.test,2,nutrients"))
     == "that lab is no longer listed"
-  expect conflict_with(files_with(mailed, "Bergen,b@bergen.test,0,nutrients"))
+  expect conflict_with(files_with(first_request, "Bergen,b@bergen.test,0,nutrients"))
     == "that lab's capacity is now too small"
   expect conflict_with(Files { ..usual, analyses: usual.analyses.replace("yes", "no") })
     == "whether it's destructive has changed"

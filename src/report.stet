@@ -67,15 +67,15 @@ pub fn unmet(plan: Plan) -> List<Text> {
 }
 
 // Later requests take water, room and samples, which would hide what stopped an earlier one. So
-// this builds the plan again, from what is mailed and then in the order of the requests' turns, and
-// looks at each unmet one in its own.
+// this builds the plan again, from what is promised and then in the order of the requests' turns,
+// and looks at each unmet one in its own.
 fn reasons_in_turn(plan: Plan) -> Map<Id<Request>, Text> {
   requests = plan.cruise.requests
   var reasons = Map<Id<Request>, Text>()
   if plan.assignments.size == requests.by_id.size() { return reasons }
 
   var so_far = Plan.new(plan.cruise)
-  for id in plan.mailed {
+  for id in plan.promised {
     so_far.assign(id, plan.assignments[id], settled: plan.volume(id)) catch _ {
       panic("part of a plan keeps to the rules")
     }
@@ -83,7 +83,7 @@ fn reasons_in_turn(plan: Plan) -> Map<Id<Request>, Text> {
 
   holders = rest_holders(plan)
   for id in Turns.of(plan.cruise, requests.by_id.ids()).in_order() {
-    if plan.mailed.has(id) { continue }
+    if plan.promised.has(id) { continue }
     if plan.assignments.get(id) is some(lab) {
       so_far.assign(id, lab) catch _ { panic("part of a plan keeps to the rules") }
     } else {
@@ -94,12 +94,12 @@ fn reasons_in_turn(plan: Plan) -> Map<Id<Request>, Text> {
   reasons
 }
 
-// Returns who holds each bottle's mailed `rest` requests, in phrases such as "1032 at Bergen".
+// Returns who holds each bottle's promised `rest` requests, in phrases such as "1032 at Bergen".
 fn rest_holders(plan: Plan) -> Map<Id<Bottle>, List<Text>> {
   cruise = plan.cruise
   var holders = Map<Id<Bottle>, List<Text>>()
   for id in cruise.requests.by_id.ids()
-      .filter(id => plan.rest_volumes.has(id) and plan.mailed.has(id)) {
+      .filter(id => plan.rest_volumes.has(id) and plan.promised.has(id)) {
     sample = cruise.samples.at(cruise.requests.at(id).sample)
     lab = cruise.labs.at(plan.assignments[id])
     holders.get_or_insert(sample.bottle, []).push_unique("{sample.identifier} at {lab.name}")
