@@ -19,6 +19,14 @@ pub data Lab { name: Text, email: smtp.Address, capacity: Size, accepts: List<Te
 // `rest` is what the sample's bottle has left after the requests that give a number.
 pub type Volume = exactly(Milliliters) | rest
 
+// Whether a request for this volume may come to this many mL.
+pub fn Volume.allows(self, quantity: Quantity) -> Bool {
+  match self {
+    :exactly(number) => number == quantity
+    :rest => true
+  }
+}
+
 pub data Request {
   line: Int,
   investigator: Text,
@@ -134,6 +142,12 @@ pub fn Cruise.station_of(self, sample: Id<Sample>) -> Text {
 
 pub fn Cruise.bottle_of(self, request: Id<Request>) -> Id<Bottle> {
   @samples.at(@requests.at(request).sample).bottle
+}
+
+// Whether the lab accepts the request's analysis, and the request names no other lab.
+pub fn Cruise.may_go_to(self, request: Id<Request>, lab: Id<Lab>) -> Bool {
+  asked = @requests.at(request)
+  @labs.at(lab).accepts.has(asked.analysis.name) and (asked.only_lab else lab) == lab
 }
 
 // A spreadsheet drops leading zeros, so identifiers with one key may be copies of one label.

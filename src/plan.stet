@@ -1,4 +1,4 @@
-// Which lab does each request. `Plan.assign` is the only way to add to a plan, and it refuses
+// Which lab does each request. Every assignment enters through `Plan.add`, which refuses
 // whatever would break a rule, so the rules hold however the labs are chosen.
 import idmap { Id }
 import ./cruise { Bottle, Cruise, Lab, Request, Sample }
@@ -10,7 +10,7 @@ pub type Plan {
   pub readonly rest_volumes: Map<Id<Request>, Quantity> = Map(),  // of each assigned `rest`
   pub readonly promised: Set<Id<Request>> = Set(),  // the assignments that are in the record
 
-  // These follow from the assignments, and are kept so that `assign` needn't search.
+  // These follow from the assignments, and are kept so that `add` needn't search.
   drawn: Map<Id<Bottle>, Quantity> = Map(),
   destroyers: Map<Id<Sample>, Id<Lab>> = Map(),
   shipments: Map<Id<Lab>, Set<Id<Sample>>> = Map(),
@@ -118,29 +118,22 @@ pub fn Plan.volume(self, request: Id<Request>) -> Quantity {
   }
 }
 
-// Returns what a request would take if it were assigned now.
-fn Plan.volume_wanted(self, asked: Request, settled: Quantity?) -> Quantity {
-  match asked.volume {
+// Returns what a request would take if it were newly assigned now.
+pub fn Plan.volume_wanted(self, request: Id<Request>) -> Quantity {
+  match @cruise.requests.at(request).volume {
     :exactly(volume) => volume
-    :rest => settled else @water_left(@cruise.samples.at(asked.sample).bottle)
+    :rest => @water_left(@cruise.bottle_of(request))
   }
 }
 
-// Returns why the lab can't be given this request, or none if it can.
-pub fn Plan.refusal(
-  self,
-  request: Id<Request>,
-  lab: Id<Lab>,
-  settled: Quantity? = none,
-) -> Refusal? {
-  asked = @cruise.requests.at(request)
-  chosen = @cruise.labs.at(lab)
+// Returns why the lab can't be given this request with this volume, or none if it can.
+pub fn Plan.refusal(self, request: Id<Request>, lab: Id<Lab>, volume: Quantity) -> Refusal? {
   if @assignments.has(request) { return :already_assigned }
-  if not chosen.accepts.has(asked.analysis.name) { return :not_accepted }
-  if asked.only_lab is some(only) and only != lab { return :not_accepted }
+  if not @cruise.may_go_to(request, lab) { return :not_accepted }
 
+  asked = @cruise.requests.at(request)
   left = @water_left(@cruise.samples.at(asked.sample).bottle)
-  if not (0 < @volume_wanted(asked, settled) <= left) { return :too_little_water(left) }
+  if not (0 < volume <= left) { return :too_little_water(left) }
 
   if asked.analysis.is_destructive
       and @destroyers.get(asked.sample) is some(other)
@@ -149,42 +142,54 @@ pub fn Plan.refusal(
   }
 
   has_sample = @shipments.get(lab) is some(samples) and samples.has(asked.sample)
-  if not has_sample and @sample_count(lab) >= chosen.capacity { return :no_room }
+  if not has_sample and @sample_count(lab) >= @cruise.labs.at(lab).capacity { return :no_room }
   none
 }
 
-// `settled` is the request's volume, if it has been mailed. Any other `rest` takes all that its
-// bottle has left.
-pub fn Plan.assign(edit self, request: Id<Request>, lab: Id<Lab>, settled: Quantity? = none) {
+// Whether this plan has one assignment more than the `earlier` one, and gives no water back.
+pub spec fn Plan.extends(self, earlier: Plan, request: Id<Request>, lab: Id<Lab>) -> Bool {
+  identical(@cruise, earlier.cruise)
+    and @assignments.get(request) == lab
+    and not earlier.assignments.has(request)
+    and every other: Id<Request> {
+      other == request or @assignments.get(other) == earlier.assignments.get(other)
+    }
+    and every other: Id<Request> {
+      other == request or @rest_volumes.get(other) == earlier.rest_volumes.get(other)
+    }
+    and every other: Id<Request> {
+      if earlier.is_emptied_for(other) { @is_emptied_for(other) }
+    }
+}
+
+// Makes a new assignment. A `rest` takes all that its bottle has left.
+pub fn Plan.assign(edit self, request: Id<Request>, lab: Id<Lab>) {
   claim if fails { identical(self, old self) }
-  claim if succeeds {
-    @assignments.get(request) == lab and not (old @assignments).has(request)
-  }
+  claim if succeeds { @extends(old self, request, lab) }
+  claim if succeeds and @rest_volumes.has(request) { @is_emptied_for(request) }
 
-  claim every other: Id<Request> {
-    other == request or @assignments.get(other) == (old @assignments).get(other)
-  }
+  @add(request, lab, @volume_wanted(request))
+}
 
-  claim identical(@cruise, old @cruise)
-  claim every other: Id<Request> {
-    other == request or @rest_volumes.get(other) == (old @rest_volumes).get(other)
-  }
+// Puts back an assignment that was promised with this volume. The lab may have taken its `rest`
+// already, so that isn't worked out again.
+pub fn Plan.assign_promised(edit self, request: Id<Request>, lab: Id<Lab>, volume: Quantity) {
+  require @cruise.requests.at(request).volume.allows(volume)
+  claim if fails { identical(self, old self) }
+  claim if succeeds { @extends(old self, request, lab) }
+  claim if succeeds and @rest_volumes.get(request) is some(kept) { kept == volume }
 
-  // A `rest` keeps its settled volume, or else empties its bottle. No bottle gets water back.
-  claim if succeeds and @rest_volumes.get(request) is some(volume) {
-    if settled is some(kept) { volume == kept } else { @is_emptied_for(request) }
-  }
+  @add(request, lab, volume)
+  @promised.add(request)
+}
 
-  claim every other: Id<Request> {
-    if (old self).is_emptied_for(other) { @is_emptied_for(other) }
-  }
+fn Plan.add(edit self, request: Id<Request>, lab: Id<Lab>, volume: Quantity) {
+  proved require @cruise.requests.at(request).volume.allows(volume)
 
-  if @refusal(request, lab, settled) is some(refusal) { fail refusal }
+  if @refusal(request, lab, volume) is some(refusal) { fail refusal }
 
   asked = @cruise.requests.at(request)
-  volume = @volume_wanted(asked, settled)
   @assignments[request] = lab
-  if settled is not none { @promised.add(request) }
   if asked.volume is :rest { @rest_volumes[request] = volume }
   @drawn.get_or_insert(@cruise.samples.at(asked.sample).bottle, 0) += volume
   @shipments.get_or_insert(lab, Set()).add(asked.sample)

@@ -16,8 +16,8 @@ fn planned(requests: Str, labs: Str = usual_labs, promised: [(Int, Int)] = []) -
   var plan = Plan.new(inputs.read_cruise(files_with(requests, labs)))
   for (request, lab) in promised {
     id = plan.cruise.requests.by_id.id_at(request)
-    :exactly(settled) = plan.cruise.requests.at(id).volume else panic("it gives a number")
-    plan.assign(id, plan.cruise.labs.by_id.id_at(lab), settled)
+    :exactly(volume) = plan.cruise.requests.at(id).volume else panic("it gives a number")
+    plan.assign_promised(id, plan.cruise.labs.by_id.id_at(lab), volume)
   }
 
   complete(edit plan)

@@ -281,16 +281,12 @@ fn keep(promise: Promise, edit plan: Plan) {
     else fail Conflict { why: "it's no longer requested" }
 
   request = plan.cruise.requests.at(id)
-  if request.volume is :exactly(volume) and volume != promise.volume_ml {
-    fail changed_volume(promise)
-  }
-
+  if not request.volume.allows(promise.volume_ml) { fail changed_volume(promise) }
   if request.analysis.is_destructive != promise.is_destructive {
     fail Conflict { why: "whether it's destructive has changed" }
   }
 
-  // The lab may have taken its `rest` already, so that isn't worked out again.
-  plan.assign(id, lab, settled: promise.volume_ml) catch refusal {
+  plan.assign_promised(id, lab, promise.volume_ml) catch refusal {
     fail Conflict { why: explain(refusal) }
   }
 }

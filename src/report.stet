@@ -76,7 +76,7 @@ fn reasons_in_turn(plan: Plan) -> Map<Id<Request>, Text> {
 
   var so_far = Plan.new(plan.cruise)
   for id in plan.promised {
-    so_far.assign(id, plan.assignments[id], settled: plan.volume(id)) catch _ {
+    so_far.assign_promised(id, plan.assignments[id], plan.volume(id)) catch _ {
       panic("part of a plan keeps to the rules")
     }
   }
@@ -118,9 +118,10 @@ fn shortage(left: Quantity, holders: [Text]) -> Text {
 // its bottle.
 fn obstacle(plan: Plan, id: Id<Request>, holders: [Text]) -> Text {
   labs = plan.cruise.labs
+  volume = plan.volume_wanted(id)
   var full = List<Text>(), destroyer: Text? = none
   for lab in labs.by_id.ids() {
-    match plan.refusal(id, lab) {
+    match plan.refusal(id, lab, volume) {
       some(:already_assigned) => panic("only unmet requests are explained")
       some(:not_accepted) => {}
       some(:too_little_water(left)) => return shortage(left, holders)

@@ -47,7 +47,7 @@ fn first_draft(plan: Plan) -> Draft {
 
 fn options(plan: Plan, request: Id<Request>, labs: [Id<Lab>]) -> List<Id<Lab>> {
   if plan.assignments.get(request) is some(lab) { return [lab] }
-  labs.filter(lab => plan.refusal(request, lab) is not :not_accepted)
+  labs.filter(lab => plan.cruise.may_go_to(request, lab))
 }
 
 // Making room for a `rest` can free a place for a numbered request that is `unmet`, and that comes
