@@ -237,24 +237,31 @@ pub fn Record.promised_plan(self, take cruise: Cruise) -> Plan {
 pub fn Record.check_rests(self, plan: Plan) {
   if plan.rest_volumes.is_empty() { return }
 
+  // This goes by `is_rest`, which says how the request was typed when it was last promised. One
+  // that was a `rest` then keeps its number, whatever its bottle has now. report.rest_holders goes
+  // by today's file instead, and the two have to differ.
   cruise = plan.cruise
-  var left = Map<Id<Bottle>, Quantity>()
-  for id, volume in plan.rest_volumes {
-    bottle = cruise.bottle_of(id)
-    left.get_or_insert(bottle, plan.water_left(bottle)) += volume
-  }
-
+  left = left_by_numbered(plan)
   messages = @promises.filter(promise => promise.is_rest != true).filter_map(promise => {
     id = cruise.find_request(promise.sample, promise.analysis, promise.investigator)
       else panic("the plan keeps every promise")
-    if not plan.rest_volumes.has(id) or left[cruise.bottle_of(id)] == promise.volume_ml {
-      return none
-    }
-
-    changed_volume(promise).message(promise)
+    is_changed = plan.rest_volumes.has(id) and left[cruise.bottle_of(id)] != promise.volume_ml
+    if is_changed { changed_volume(promise).message(promise) } else { none }
   })
 
   if not messages.is_empty() { fail undone_by_edits(messages) }
+}
+
+// Returns what the numbered requests leave in each bottle that has a `rest`, which is what that
+// `rest` would come to if it were new. `water_left` has the rests taken off, so they're added back.
+fn left_by_numbered(plan: Plan) -> Map<Id<Bottle>, Quantity> {
+  var left = Map<Id<Bottle>, Quantity>()
+  for id, volume in plan.rest_volumes {
+    bottle = plan.cruise.bottle_of(id)
+    left.get_or_insert(bottle, plan.water_left(bottle)) += volume
+  }
+
+  left
 }
 
 fn undone_by_edits(take messages: List<Text>) -> Mistakes {

@@ -95,6 +95,8 @@ fn reasons_in_turn(plan: Plan) -> Map<Id<Request>, Text> {
 }
 
 // Returns who holds each bottle's promised `rest` requests, in phrases such as "1032 at Bergen".
+// A request counts as a `rest` if today's requests.csv says so, since that is where the user will
+// look for it. Record.check_rests goes by how it was typed when it was promised, and has to.
 fn rest_holders(plan: Plan) -> Map<Id<Bottle>, List<Text>> {
   cruise = plan.cruise
   var holders = Map<Id<Bottle>, List<Text>>()

@@ -87,3 +87,14 @@ test "a shortage names a mailed number that has been rewritten as a rest" with s
     )
   })
 }
+
+test "a shortage doesn't name a mailed rest that has been rewritten as its number" with scenarios {
+  with_carboys("Reyes,1032,eDNA,rest,\n", () => {
+    expect run_command(send_command).exit_code == 0
+    set_requests("Reyes,1032,eDNA,10000,\nLindqvist,1029,DIC,500,\n")
+    expect_one_unmet(
+      ["1032 eDNA 10000 Reyes Bergen"],
+      "3: DIC on 1029 for Lindqvist is unmet: its bottle has only 0 mL left",
+    )
+  })
+}
