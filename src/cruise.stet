@@ -2,8 +2,8 @@
 import idmap { Id, IdMap, NamedIdMap }
 import smtp
 import unicode
+import ./quantity { Quantity }
 import ./sample_id { SampleId }
-import ./sheet { Quantity }
 
 pub type Milliliters = Quantity where it > 0
 

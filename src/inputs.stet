@@ -5,6 +5,7 @@ import unicode
 import ./cruise {
   Analysis, Bottle, Cruise, Lab, Milliliters, Request, Sample, Volume, position_key,
 }
+import ./quantity { quantity_text }
 import ./ranges { Index, Range }
 import ./sample_id { SampleId }
 import ./sheet { BadRow, Row }
@@ -113,8 +114,8 @@ fn add_sample(edit cruise: Cruise, row: Row) {
   bottle = cruise.find_or_add_bottle(logged)
   first = cruise.bottles.at(bottle)
   if first.depth != logged.depth or first.volume != logged.volume {
-    depth = sheet.quantity_text(first.depth)
-    volume = sheet.quantity_text(first.volume)
+    depth = quantity_text(first.depth)
+    volume = quantity_text(first.volume)
     fail BadRow { why: "an earlier row has this bottle at {depth} m, holding {volume} mL" }
   }
 

@@ -8,11 +8,11 @@ import smtp
 import server/mail
 import ./folder { load_record, make_plan, save_record }
 import ./mailer
+import ./mistakes { Mistakes }
 import ./plan { Plan }
 import ./record { holds_plan, is_named, keeps_all }
 import ./report
 import ./sample_id
-import ./sheet { Mistakes }
 import ./summary
 
 // The record is the only file that is written, and each way of writing it has claims on what it

@@ -7,7 +7,7 @@ import smtp
 import unicode
 import ./cruise { Bottle, Lab, Request, Sample }
 import ./plan { Plan }
-import ./sheet { Quantity, quantity_text }
+import ./quantity { Quantity, quantity_text }
 
 pub data Entry {
   id: Id<Request>,

@@ -2,7 +2,7 @@
 // whatever would break a rule, so the rules hold however the labs are chosen.
 import idmap { Id }
 import ./cruise { Bottle, Cruise, Lab, Request, Sample }
-import ./sheet { Quantity }
+import ./quantity { Quantity }
 
 pub type Plan {
   pub readonly cruise: Cruise,

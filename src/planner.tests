@@ -1,8 +1,8 @@
 import random
 import ./fixtures { files_with, usual_labs }
 import ./inputs
+import ./quantity { quantity_text }
 import ./report
-import ./sheet { quantity_text }
 
 // Returns the lab of each request, in order, with "-" for one that is unmet.
 fn lab_names(plan: Plan) -> List<Text> {

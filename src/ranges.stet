@@ -2,7 +2,8 @@
 import idmap { Id }
 import unicode
 import ./cruise { Cruise, Sample, ends_with_decimal_point, position_key }
-import ./sheet { BadRow, Quantity }
+import ./quantity { Quantity }
+import ./sheet { BadRow }
 
 // Returns the items of a list that is separated by semicolons.
 pub fn items_in(cell: Str) -> List<Str> {

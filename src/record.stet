@@ -5,9 +5,10 @@ import idmap { Id }
 import json { Json }
 import unicode
 import ./cruise { Bottle, Cruise, Lab, Request }
+import ./mistakes { Mistakes }
 import ./plan { Plan, Refusal }
+import ./quantity { Quantity, quantity_text }
 import ./sample_id
-import ./sheet { Mistakes, Quantity, quantity_text }
 
 pub const file_name = "mailed.json"
 

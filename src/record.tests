@@ -1,5 +1,6 @@
 import ./fixtures { files_with }
 import ./inputs { Files }
+import ./mistakes { Mistakes }
 import ./planner
 
 const first_request = "Ann,1010,nutrients,600,\n"

@@ -3,7 +3,7 @@ import idmap { Id }
 import unicode
 import ./cruise { Bottle, Request }
 import ./plan { Plan }
-import ./sheet { Quantity, quantity_text }
+import ./quantity { Quantity, quantity_text }
 import ./turns { Turns }
 
 // Returns a table of the assignments, in the order of the requests, and one of each lab's load.

@@ -3,7 +3,7 @@ import idmap { Id }
 import ./cruise { Bottle, Lab, Request, Volume }
 import ./draft { Draft }
 import ./plan { Plan }
-import ./sheet { Quantity }
+import ./quantity { Quantity }
 import ./turns { Turns }
 
 // Returns a draft that has the plan's assignments, and the other requests that can be met.

@@ -1,16 +1,11 @@
 // Reads a CSV file that a person keeps, and reports each row that has a mistake.
 import csv
 import unicode
-
-// Each message names a file, and the line if there is one.
-pub data Mistakes { messages: List<Text> }
+import ./mistakes { Mistakes }
+import ./quantity { Quantity }
 
 // What is wrong with the row that is being read.
 pub data BadRow { why: Text }
-
-pub type Quantity = Decimal(6)
-
-pub fn quantity_text(quantity: Quantity) -> Text { quantity.text().without_trailing_zeros() }
 
 // A column is found by its `key`. Its `label` is what a message calls it.
 data Column { key: Text, label: Text }

@@ -1,3 +1,5 @@
+import ./quantity { quantity_text }
+
 fn depths(text: Str) -> List<Text> {
   var found = List<Text>()
   each_row("f.csv", text, ["depth"], row => found.push(quantity_text(row.quantity("depth"))))
