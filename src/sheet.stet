@@ -3,6 +3,7 @@ import csv
 import unicode
 import ./mistakes { Mistakes }
 import ./quantity { Quantity }
+import ./rows { Rows }
 
 // What is wrong with the row that is being read.
 pub data BadRow { why: Text }
@@ -51,65 +52,41 @@ pub fn Row.quantity(self, column: Str) -> Quantity {
   fail BadRow { why: "{column} should be a number such as 12.5, not \"{cell}\"" }
 }
 
-// A ditto mark opens a quoted cell, which swallows the rows up to the next quote. Such a cell runs
-// over several lines and, apart from spaces, begins with a comma or a line break. Returns the first
-// line of the first row that has one. csv.Reader can't tell, since the cell may not end properly.
-fn find_ditto(file_text: Str) -> Size? {
-  text = file_text.trim_prefix("\u{feff}")
-  var row_start = 0, cell_start = 0, is_quoted = false
-  for at, byte in text.bytes {
-    match byte {
-      '"' if text[cell_start] != '"' => return none  // The reader stops here.
-      '"' => is_quoted = not is_quoted
-      ',' if not is_quoted => cell_start = at + 1
-      '\n' if not is_quoted => {
-        row_start = at + 1
-        cell_start = at + 1
-      }
-      '\n' => {
-        so_far = unicode.trim(text[cell_start + 1..at])
-        if so_far.is_empty() or so_far.starts_with(",") { return text[..row_start].count("\n") + 1 }
-      }
-      else => {}
-    }
-  }
-
-  none
-}
-
-// Moves to the next row that isn't blank, or returns false if there is none.
-fn next_filled_row(edit reader: csv.Reader, ditto_line: Size?) -> Bool {
-  while reader.next() {
-    if reader.line == ditto_line {
-      fail csv.ParseError { line: reader.line, kind: :unclosed_quote }
-    }
-
-    if not reader.row.all(cell => cell.is_blank()) { return true }
-  }
-
-  false
-}
-
-fn has_repeated_name(names: [Text]) -> Bool {
-  given = names.filter(name => not name.is_empty())
-  Set.of(given).size < given.size
-}
-
 fn column_at(position: Int, name: Str) -> Column {
   key = unicode.name_key(name)
   label = if key.is_empty() { "column {position + 1}" } else { "column \"{unicode.trim(name)}\"" }
   Column { key, label }
 }
 
-// An empty name may be repeated, but a name of spaces may not.
-fn read_header(edit reader: csv.Reader, ditto_line: Size?) -> List<Column> {
-  if not next_filled_row(edit reader, ditto_line) { return [] }
-  columns = List.filled_by(reader.row.size, at => column_at(at, reader.row[at]))
-  if has_repeated_name(reader.row) or has_repeated_name(columns.map(column => column.key)) {
-    fail csv.ParseError { line: reader.line, kind: :duplicate_column }
+// Headings are compared by their keys. One of just spaces has an empty key, so it's compared as it
+// was typed. Only an empty heading may be repeated.
+fn has_repeated_heading(headings: [Text]) -> Bool {
+  names = headings.filter(heading => not heading.is_empty()).map(heading => {
+    key = unicode.name_key(heading)
+    if key.is_empty() { heading } else { key }
+  })
+
+  Set.of(names).size < names.size
+}
+
+// Returns no columns if the file has no rows.
+fn read_header(edit rows: Rows) -> List<Column> {
+  if not rows.next_filled() { return [] }
+  headings = rows.cells()
+  if has_repeated_heading(headings) {
+    fail rows.mistake_at(rows.line(), csv.ErrorKind.duplicate_column.message().text())
   }
 
-  columns
+  List.filled_by(headings.size, at => column_at(at, headings[at]))
+}
+
+fn check_columns(file: Str, columns: [Column], required: [Str], group: [Str]) {
+  has_group = group.first() is some(first) and position_of(first, columns) is not none
+  needed = required + if has_group { group } else { [] }
+  messages = needed
+    .filter(column => position_of(column, columns) is none)
+    .map(column => "{file}: there's no column \"{column}\"")
+  if not messages.is_empty() { fail Mistakes { messages } }
 }
 
 fn use_row(columns: [Column], cells: [Text], line: Int, read_row: fn(Row) fails BadRow) {
@@ -118,15 +95,6 @@ fn use_row(columns: [Column], cells: [Text], line: Int, read_row: fn(Row) fails 
   }
 
   read_row(Row { columns, cells, line })
-}
-
-// What the reader trips on after a ditto mark is the mark's doing.
-fn line_and_fault(e: csv.ParseError, ditto_line: Size?) -> Text {
-  if ditto_line is some(line) and line <= e.line {
-    "{line}: a quote isn't closed on its line, and may be a ditto mark"
-  } else {
-    "{e.line}: {e.kind.message()}"
-  }
 }
 
 // Passes each row to `read_row`, and then fails if any had a mistake. The file may have other
@@ -142,36 +110,23 @@ pub fn each_row(
 ) {
   // A bad row is never just left out, and a file that can't be read to its end is never accepted.
   claim if succeeds {
-    use_row never failed and next_filled_row never failed and last next_filled_row returned false
+    use_row never failed and Rows.next_filled never failed and last Rows.next_filled returned false
   }
 
-  var messages = List<Text>()
-  stopped_early = "{file}: the rest of this file wasn't checked"
-  ditto_line = find_ditto(text)
+  var rows = Rows.of(file, text), messages = List<Text>()
   {
-    // csv.named_reader can't go on after a row that has the wrong number of cells.
-    var reader = csv.reader(text, ',')
-    columns = read_header(edit reader, ditto_line)
-    has_group = group.first() is some(first) and position_of(first, columns) is not none
-    for column in required + if has_group { group } else { [] } {
-      if position_of(column, columns) is none {
-        messages.push("{file}: there's no column \"{column}\"")
-      }
-    }
-
-    has_columns = messages.is_empty()
-    if not has_columns { messages.push(stopped_early) }
-    while has_columns and next_filled_row(edit reader, ditto_line) {
+    columns = read_header(edit rows)
+    check_columns(file, columns, required, group)
+    while rows.next_filled() {
       invariant if messages.is_empty() { use_row never failed }
 
-      line = reader.line
-      use_row(columns, reader.row, line, read_row) catch bad {
-        messages.push("{file}:{line}: {bad.why}")
+      use_row(columns, rows.cells(), rows.line(), read_row) catch bad {
+        messages.push("{file}:{rows.line()}: {bad.why}")
       }
     }
-  } catch csv.ParseError(e) {
-    messages.push("{file}:{line_and_fault(e, ditto_line)}")
-    messages.push(stopped_early)
+  } catch Mistakes(stop) {
+    messages.extend(stop.messages)
+    messages.push("{file}: the rest of this file wasn't checked")
   }
 
   if not messages.is_empty() { fail Mistakes { messages } }

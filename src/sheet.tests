@@ -33,6 +33,7 @@ expect mistakes_in("depth\n1\n\"2\n") == ["f.csv:3: a quote isn't closed", stopp
 expect mistakes_in("depth,Depth\n1,2\n") == ["f.csv:1: two columns have the same name", stopped]
 expect mistakes_in("\n,\ndepth, , \n") == ["f.csv:3: two columns have the same name", stopped]
 expect depths("depth,,\n1,,\n") == ["1"]
+expect depths("depth, ,  \n1,,\n") == ["1"]
 
 // The tests below type a sheet a row at a time, and note what each row should lead to.
 
