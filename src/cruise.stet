@@ -4,6 +4,7 @@ import smtp
 import unicode
 import ./quantity { Quantity }
 import ./sample_id { SampleId }
+import ./spelling { identifier_key, log_name_key }
 
 pub type Milliliters = Quantity where it > 0
 
@@ -42,7 +43,7 @@ pub type Cruise {
   pub readonly samples: NamedIdMap<Text, Sample> = NamedIdMap.new(),
   pub readonly labs: NamedIdMap<Text, Lab> = NamedIdMap.new(),
   pub readonly requests: NamedIdMap<(Id<Sample>, Text, Text), Request> = NamedIdMap.new(),
-  spellings: Map<Text, Text> = Map(),  // each identifier as first typed, by its `label_key`
+  identifiers: Map<Text, Text> = Map(),  // each as it was first typed, by its `identifier_key`
 }
   // Every request is for a sample in the log, and every sample is from a bottle in it.
   claim every id: Id<Request> {
@@ -52,9 +53,9 @@ pub type Cruise {
     if @samples.get(id) is some(sample) { @bottles.has(sample.bottle) }
   }
 
-  // Every sample has its identifier's first spelling.
+  // Every sample's identifier has the leading zeros that it was first typed with.
   claim every id: Id<Sample> {
-    if @samples.get(id) is some(sample) { @is_first_spelling(sample.identifier) }
+    if @samples.get(id) is some(sample) { @is_as_first_typed(sample.identifier) }
   }
 
   // Each is found by its own name, and by no other. Names are all that links one run to the next.
@@ -83,59 +84,13 @@ pub type Cruise {
 
 pub fn Cruise.new() -> Cruise { Cruise {} }
 
-// Stations 7, 007 and 7.0 have one key, as do St 7 and st07. Otherwise one bottle could pass for
-// two, and be drawn from twice over. 7.1, 7.01, 7.10, 71 and 7 1 each have their own. A range row
-// compares containers by this key too.
-pub fn position_key(typed: Str) -> Text {
-  var key = ""
-  for word in unicode.words(typed) {
-    var rest = word
-    while not rest.is_empty() {
-      (others, from_number) = unicode.split_prefix_where(rest, char => not char.is_digit())
-      (digits, after) = unicode.split_prefix_where(from_number, char => char.is_digit())
-      key.add(others)
-      if not digits.is_empty() { add_number(edit key, digits) }
-      rest = after
-    }
-  }
-
-  unicode.name_key(without_final_zeros(key))
-}
-
-fn ends_with_digit(text: Str) -> Bool { text.bytes.last() is some(byte) and byte.is_digit() }
-
-// Whether digits that came next would be a number's fraction.
-pub fn ends_with_decimal_point(text: Str) -> Bool {
-  text.strip_suffix(".") is some(whole) and ends_with_digit(whole)
-}
-
-fn add_number(edit key: Text, digits: Str) {
-  is_fraction = ends_with_decimal_point(key)
-  if ends_with_digit(key) { key.push(' ') }
-
-  significant = if is_fraction { digits } else { digits.trim_start_chars("0") }
-  key.add(if significant.is_empty() { "0" } else { significant })
-}
-
-// Drops each final .0, .00 and so on that follows a digit. 7.0.0 is 7.0, and so it's 7 too.
-fn without_final_zeros(key: Str) -> Str {
-  var kept = key
-  while kept.ends_with("0")
-      and kept.trim_end_chars("0").strip_suffix(".") is some(whole)
-      and ends_with_digit(whole) {
-    kept = whole
-  }
-
-  kept
-}
-
 // Returns the id of the bottle at this station, cast and number, which is added if it's new.
 pub fn Cruise.find_or_add_bottle(edit self, bottle: Bottle) -> Id<Bottle> {
-  key = (position_key(bottle.station), bottle.cast.map(position_key), position_key(bottle.number))
+  key = (log_name_key(bottle.station), bottle.cast.map(log_name_key), log_name_key(bottle.number))
   @bottles.find_or_add_by(key, _ => bottle)
 }
 
-// Returns the `position_key` of the station where this sample was drawn.
+// Returns the `log_name_key` of the station where this sample was drawn.
 pub fn Cruise.station_of(self, sample: Id<Sample>) -> Text {
   @bottles.name_of(@samples.at(sample).bottle).0
 }
@@ -150,16 +105,14 @@ pub fn Cruise.may_go_to(self, request: Id<Request>, lab: Id<Lab>) -> Bool {
   @labs.at(lab).accepts.has(asked.analysis.name) and (asked.only_lab else lab) == lab
 }
 
-// A spreadsheet drops leading zeros, so identifiers with one key may be copies of one label.
-fn label_key(identifier: Str) -> Str { identifier.trim_start_chars("0") }
-
-pub spec fn Cruise.is_first_spelling(self, identifier: Str) -> Bool {
-  @spellings.get(label_key(identifier)) == identifier
+pub spec fn Cruise.is_as_first_typed(self, identifier: Str) -> Bool {
+  @identifiers.get(identifier_key(identifier)) == identifier
 }
 
-// Returns this identifier with the leading zeros that it had when it was first passed here.
-pub fn Cruise.first_spelling(edit self, identifier: Str) -> Text {
-  @spellings.get_or_insert(label_key(identifier), identifier)
+// Records the identifier, unless it has been recorded with these or other leading zeros. Returns
+// the one that is on record.
+pub fn Cruise.find_or_add_identifier(edit self, identifier: Str) -> Text {
+  @identifiers.get_or_insert(identifier_key(identifier), identifier)
 }
 
 // Otherwise one label could pass for two samples, and be destroyed at two labs.
@@ -172,7 +125,7 @@ pub proof fn no_identifiers_differ_only_in_zeros(cruise: Cruise, a: Id<Sample>, 
 // Returns false if the identifier is taken.
 pub fn Cruise.add_sample(edit self, sample: Sample) -> Bool {
   require @bottles.has(sample.bottle)
-  proved require @is_first_spelling(sample.identifier)
+  proved require @is_as_first_typed(sample.identifier)
 
   @samples.add(sample.identifier, sample) is not none
 }
@@ -229,6 +182,8 @@ pub fn Cruise.add_requests(edit self, like: Request, samples: [Id<Sample>]) -> I
       every later in samples[at..] { @has_asked(like, later) == (old self).has_asked(like, later) }
     }
 
+    // `add_request` would refuse a repeat too, but only after the request had been copied and its
+    // names' keys worked out again. Overlapping ranges can skip millions, so one key is reused.
     key.0 = sample
     if @requests.find(key) is none and @add_request(Request { ..like, sample }) { count += 1 }
   }

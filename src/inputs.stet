@@ -2,13 +2,12 @@
 import idmap { Id }
 import smtp
 import unicode
-import ./cruise {
-  Analysis, Bottle, Cruise, Lab, Milliliters, Request, Sample, Volume, position_key,
-}
+import ./cruise { Analysis, Bottle, Cruise, Lab, Milliliters, Request, Sample, Volume }
 import ./quantity { quantity_text }
 import ./ranges { Index, Range }
 import ./sample_id { SampleId }
 import ./sheet { BadRow, Row }
+import ./spelling { log_name_key }
 
 pub data Files { analyses: Text, labs: Text, bottles: Text, requests: Text }
 
@@ -95,10 +94,10 @@ fn volume_in(row: Row, column: Str) -> Milliliters {
 fn add_sample(edit cruise: Cruise, row: Row) {
   typed = row.text("sample")
   identifier = SampleId.of(typed) else fail BadRow { why: sample_id.complaint(typed) }
-  spelling = cruise.first_spelling(identifier)
-  if spelling != identifier {
+  first_typed = cruise.find_or_add_identifier(identifier)
+  if first_typed != identifier {
     fail BadRow {
-      why: "sample {identifier} differs only in leading zeros from an earlier row's {spelling}",
+      why: "sample {identifier} differs only in leading zeros from an earlier row's {first_typed}",
     }
   }
 
@@ -220,7 +219,7 @@ fn range_in(row: Row, cruise: Cruise, index: Index) -> Range {
   Range {
     stations: ranges.read_stations(row.text("stations"), index),
     depths: ranges.read_depths(row.optional("depths_m") else ""),
-    container: row.optional("container").map(position_key),
+    container: row.optional("container").map(log_name_key),
     left_out: Set.of(ranges.items_in(excepted).map(typed => requested_sample(cruise, typed))),
   }
 }

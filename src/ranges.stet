@@ -1,9 +1,10 @@
 // Finds the samples that a range row of requests.csv matches.
 import idmap { Id }
 import unicode
-import ./cruise { Cruise, Sample, ends_with_decimal_point, position_key }
+import ./cruise { Cruise, Sample }
 import ./quantity { Quantity }
 import ./sheet { BadRow }
+import ./spelling { ends_with_decimal_point, log_name_key }
 
 // Returns the items of a list that is separated by semicolons.
 pub fn items_in(cell: Str) -> List<Str> {
@@ -27,7 +28,7 @@ pub data DepthSpan { top: Quantity, bottom: Quantity? }
 pub data Range {
   stations: List<Bool>,  // whether it covers each of the index's stations
   depths: List<DepthSpan>,
-  container: Text?,  // its `position_key`
+  container: Text?,  // its `log_name_key`
   left_out: Set<Id<Sample>>,
 }
 
@@ -40,7 +41,7 @@ fn backwards(column: Str, item: Str) -> BadRow {
 }
 
 fn read_station_span(item: Str) -> (Numbered, Numbered) {
-  ends = item.split_text("..").map(end => numbered(position_key(end)))
+  ends = item.split_text("..").map(end => numbered(log_name_key(end)))
   if ends is [some(first), some(last)] and first.prefix == last.prefix {
     if first > last { fail backwards("stations", item) }
     return (first, last)
@@ -63,7 +64,7 @@ pub fn read_stations(cell: Str, index: Index) -> List<Bool> {
       end = index.in_order.partition_point(((station, _)) => station <= last)
       for (_, at) in index.in_order[start..end] { is_covered[at] = true }
     } else {
-      at = index.stations.position(position_key(item))
+      at = index.stations.position(log_name_key(item))
         else fail BadRow { why: "station \"{item}\" isn't in bottles.csv" }
       is_covered[at] = true
     }
@@ -116,8 +117,8 @@ pub spec fn Index.is_of(self, cruise: Cruise) -> Bool {
     entry.sample == cruise.samples.by_id.ids()[at]
       and cruise.samples.get(entry.sample) is some(sample)
       and cruise.bottles.get(sample.bottle)?.depth == entry.depth
-      and position_key(sample.container) returns _
-      and position_key(sample.container) == entry.container
+      and log_name_key(sample.container) returns _
+      and log_name_key(sample.container) == entry.container
       and @stations.position(cruise.bottles.name_of(sample.bottle).0) == entry.station
   }
 }
@@ -137,7 +138,7 @@ pub fn Index.of(cruise: Cruise) -> Index {
     sample: id,
     station: stations.position(cruise.station_of(id)) else panic("every station was added"),
     depth: cruise.bottles.at(cruise.samples.at(id).bottle).depth,
-    container: position_key(cruise.samples.at(id).container),
+    container: log_name_key(cruise.samples.at(id).container),
   })
 
   Index { stations, in_order, entries }
@@ -154,7 +155,7 @@ pub spec fn Index.matches(self, range: Range, cruise: Cruise, id: Id<Sample>) ->
 
   range.stations.get(station) == true
     and is_at_depth
-    and (range.container is none or range.container == position_key(sample.container))
+    and (range.container is none or range.container == log_name_key(sample.container))
     and not range.left_out.has(id)
 }
 

@@ -67,8 +67,8 @@ fn tallies(plan: Plan) -> Map<(Text, Text), Tally> {
   found
 }
 
-// Returns each station's spelling by its key, in the order of their first rows in the log.
-fn spellings(cruise: Cruise) -> Map<Text, Text> {
+// Returns each station's name by its key, as its first row in the log has it, and in that order.
+fn station_names(cruise: Cruise) -> Map<Text, Text> {
   var stations = Map<Text, Text>()
   for id in cruise.samples.by_id.ids() {
     bottle = cruise.bottles.at(cruise.samples.at(id).bottle)
@@ -79,7 +79,7 @@ fn spellings(cruise: Cruise) -> Map<Text, Text> {
 }
 
 pub fn as_table(plan: Plan) -> Text {
-  stations = spellings(plan.cruise)
+  stations = station_names(plan.cruise)
   var rows: List<List<Text>> = [["investigator", "analysis", "asked", "met", "short at"]]
   for _, tally in tallies(plan) {
     short = tally.short_at.keys().sorted_by(key => stations.position(key) else panic("it's logged"))
