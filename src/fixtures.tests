@@ -1,5 +1,7 @@
-// A small cruise that the tests share.
+// A small cruise that the tests share, and how they plan it.
 import ./inputs { Files }
+import ./plan { Plan }
+import ./planner
 
 // Samples 1010 and 1029 share a bottle, and each of the others has its own.
 pub fn files_with(requests: Str, labs: Str = usual_labs) -> Files {
@@ -23,3 +25,18 @@ pub const usual_labs =
 
 pub const range_header =
   "investigator,sample,stations,depths_m,container,except,analysis,volume_ml,lab"
+
+pub fn empty_plan(files: Files) -> Plan { Plan.new(inputs.read_cruise(files)) }
+
+// `promised` has the position of each request that is assigned already, and that of its lab.
+pub fn completed_plan(files: Files, promised: [(Int, Int)] = []) -> Plan {
+  var plan = empty_plan(files)
+  for (request, lab) in promised {
+    id = plan.cruise.requests.by_id.id_at(request)
+    :exactly(volume) = plan.cruise.requests.at(id).volume else panic("it gives a number")
+    plan.assign_promised(id, plan.cruise.labs.by_id.id_at(lab), volume)
+  }
+
+  planner.complete(edit plan)
+  plan
+}

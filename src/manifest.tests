@@ -1,10 +1,8 @@
-import ./fixtures { files_with }
+import ./fixtures { completed_plan, files_with }
 import ./inputs { Files }
-import ./planner
 
 fn manifest_for(lab: Str, files: Files) -> Manifest {
-  var plan = Plan.new(inputs.read_cruise(files))
-  planner.complete(edit plan)
+  plan = completed_plan(files)
   Manifest.of(plan, plan.cruise.find_lab(lab) else panic("no such lab"))
 }
 

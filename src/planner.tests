@@ -1,6 +1,5 @@
 import random
-import ./fixtures { files_with, usual_labs }
-import ./inputs
+import ./fixtures { completed_plan, empty_plan, files_with, usual_labs }
 import ./quantity { quantity_text }
 import ./report
 
@@ -11,21 +10,8 @@ fn lab_names(plan: Plan) -> List<Text> {
   })
 }
 
-// `promised` has the position of each request that is assigned already, and that of its lab.
-fn planned(requests: Str, labs: Str = usual_labs, promised: [(Int, Int)] = []) -> Plan {
-  var plan = Plan.new(inputs.read_cruise(files_with(requests, labs)))
-  for (request, lab) in promised {
-    id = plan.cruise.requests.by_id.id_at(request)
-    :exactly(volume) = plan.cruise.requests.at(id).volume else panic("it gives a number")
-    plan.assign_promised(id, plan.cruise.labs.by_id.id_at(lab), volume)
-  }
-
-  complete(edit plan)
-  plan
-}
-
 fn labs_chosen(requests: Str, labs: Str = usual_labs) -> Text {
-  lab_names(planned(requests, labs)).join(" ")
+  lab_names(completed_plan(files_with(requests, labs))).join(" ")
 }
 
 test "labs are filled in the order that they're listed" {
@@ -83,7 +69,7 @@ test "a numbered request gets a place that a rest frees, and its water too" {
     D,1010,optics,{volume},
     E,1029,nutrients,rest,P
     """
-  plan = planned(requests, labs)
+  plan = completed_plan(files_with(requests, labs))
   expect lab_names(plan).join(" ") == chosen
   expect plan.rest_volumes.values().map(quantity_text).join(" ") == rests
 }
@@ -124,7 +110,8 @@ test "a request that names its lab isn't traded" {
 
 test "a request that was promised isn't traded" {
   requests = "A,1010,nutrients,50,\nA,1029,nutrients,50,\nB,1029,salinity,200,\n"
-  expect lab_names(planned(requests, full_labs, [each((0, 0), (1, 1))])) == ["Bergen", "Kiel", "-"]
+  plan = completed_plan(files_with(requests, full_labs), [each((0, 0), (1, 1))])
+  expect lab_names(plan) == ["Bergen", "Kiel", "-"]
 }
 
 // The generated cruises are small, so that their requests compete.
@@ -137,6 +124,9 @@ type Wish { sample: Int, kind: Kind, hundreds: Int, only_lab: Int? }
     only_lab is none or (only_lab is some(lab) and 0 <= lab < 3)
 
 const identifiers: [Str] = ["1010", "1029", "1032", "1041"]
+
+// The fixtures' first two samples share a bottle, and each of the others has its own.
+fn Wish.bottle(self) -> Int { max(@sample, 1) }
 
 fn SmallLab.does(self, kind: Kind) -> Bool { @first == kind or @others.has(kind) }
 
@@ -159,14 +149,14 @@ fn generated_plan(
     request_rows.add("PI {at},{identifiers[wish.sample]},{wish.kind.name},{volume},{only_lab}\n")
   }
 
-  planned(request_rows, lab_rows, promised)
+  completed_plan(files_with(request_rows, lab_rows), promised)
 }
 
 // This is the spec's rules, on pairs of a wish and its lab. It uses none of the program's code.
 fn is_allowed(labs: [SmallLab], granted: [(Wish, Int)]) -> Bool {
   granted.all(((wish, lab)) => {
     samples = Set.of(granted.filter(other => other.1 == lab).map(other => other.0.sample))
-    from_bottle = granted.filter(other => max(other.0.sample, 1) == max(wish.sample, 1))
+    from_bottle = granted.filter(other => other.0.bottle() == wish.bottle())
     is_destroyed_twice = wish.kind is :nutrients | :dic and granted.any(((other, other_lab)) => {
       other.sample == wish.sample and other_lab != lab and other.kind is :nutrients | :dic
     })
@@ -268,6 +258,15 @@ fn crowded_cruise(edit rng: random.Rng) -> (List<SmallLab>, List<Wish>) {
   (labs, wishes)
 }
 
+// Draws a crowded cruise half of the time, and otherwise returns the one that was drawn evenly.
+fn crowded_or_even(
+  edit rng: random.Rng,
+  even_labs: [SmallLab],
+  even_wishes: [Wish],
+) -> (List<SmallLab>, List<Wish>) {
+  if rng.chance(0.5) { crowded_cruise(edit rng) } else { (copy even_labs, copy even_wishes) }
+}
+
 // Returns the position of each wish that is met, with its lab.
 fn met_wishes(labs: [SmallLab], wishes: [Wish], promised: [(Int, Int)]) -> List<(Int, Int)> {
   var met = List<(Int, Int)>()
@@ -309,11 +308,7 @@ test "a rest takes all that is left, and nothing that a numbered request could h
   even_wishes: [Wish; 8],
 ) {
   var rng = random.stream(seed, each(0..5))
-  (labs, wishes) = if rng.chance(0.5) {
-    crowded_cruise(edit rng)
-  } else {
-    (copy even_labs[..], copy even_wishes[..])
-  }
+  (labs, wishes) = crowded_or_even(edit rng, even_labs, even_wishes)
 
   positions = List.filled_by(8, at => at)
   rests = positions.filter(_ => rng.chance(0.3))
@@ -337,14 +332,14 @@ test "a rest takes all that is left, and nothing that a numbered request could h
   taken = rests.filter_map(at => (least[at], try chosen[at]))
   expect is_allowed(labs, granted + taken)
   for at in rests {
-    bottle = max(wishes[at].sample, 1)
-    takers = taken.count(((wish, _)) => max(wish.sample, 1) == bottle)
+    bottle = wishes[at].bottle()
+    takers = taken.count(((wish, _)) => wish.bottle() == bottle)
     if chosen[at] is none {
       for lab in 0..3 {
         expect takers > 0 or not is_allowed(labs, granted + taken + [(least[at], lab)])
       }
     } else {
-      drawn = granted.filter(((wish, _)) => max(wish.sample, 1) == bottle)
+      drawn = granted.filter(((wish, _)) => wish.bottle() == bottle)
       left = 10 - drawn.sum(((wish, _)) => wish.hundreds)
       expect takers == 1
       expect quantity_text(plan.volume(plan.cruise.requests.by_id.id_at(at))) == "{left}00"
@@ -371,7 +366,7 @@ test "a lab that was full in a request's turn is its reason, though a later one 
     A,1032,optics,600,
     A,1029,nutrients,5,
     """
-  plan = planned(requests, labs)
+  plan = completed_plan(files_with(requests, labs))
   expect lab_names(plan).join(" ") == "- R P P P R Q -"
   expect reason_at(plan, 0) == "there's no room at Q"
 }
@@ -382,11 +377,7 @@ test "an unmet request has the reason that it would have if nothing were planned
   even_wishes: [Wish; 8],
 ) {
   var rng = random.stream(seed, each(0..5))
-  (labs, wishes) = if rng.chance(0.5) {
-    crowded_cruise(edit rng)
-  } else {
-    (copy even_labs[..], copy even_wishes[..])
-  }
+  (labs, wishes) = crowded_or_even(edit rng, even_labs, even_wishes)
 
   // The last rows are the ones that were promised.
   cut = 8 - rng.below(3)
@@ -447,7 +438,7 @@ test "planning again changes nothing" (labs: [SmallLab; 3], wishes: List<Wish>) 
 
 test "an earlier assignment stays, even if moving it would make room" {
   labs = "P,p@p.test,1,DIC;optics\nQ,q@q.test,1,optics\n"
-  var plan = Plan.new(inputs.read_cruise(files_with("A,1010,optics,5,\nA,1029,DIC,5,\n", labs)))
+  var plan = empty_plan(files_with("A,1010,optics,5,\nA,1029,DIC,5,\n", labs))
   plan.assign(plan.cruise.requests.by_id.id_at(0), plan.cruise.labs.by_id.id_at(0))
   complete(edit plan)
   expect lab_names(plan) == ["P", "-"]

@@ -1,5 +1,5 @@
 // A drawn log and drawn range rows, and how to write those out one sample to a row. This is written
-// from the ticket's words, and uses none of the program's code.
+// from README.md's rules, and uses none of the program's code.
 import ./fixtures { range_header }
 import ./model { Analysis, Investigator, Lab, Portion, volume_cell }
 

@@ -1,6 +1,4 @@
-import ./fixtures { files_with }
-import ./inputs
-import ./planner
+import ./fixtures { completed_plan, files_with }
 
 test "each unmet request is given its reason" {
   requests = """
@@ -12,8 +10,7 @@ test "each unmet request is given its reason" {
     Bo,1010,nutrients,5,Bergen
     Bo,1041,DIC,5,
     """
-  var plan = Plan.new(inputs.read_cruise(files_with(requests)))
-  planner.complete(edit plan)
+  plan = completed_plan(files_with(requests))
   expect unmet(plan) == [
     "requests.csv:4: optics on 1010 for Bo is unmet: no lab accepts that analysis",
     "requests.csv:5: DIC on 1010 for Bo is unmet: Bergen doesn't accept that analysis",
@@ -24,8 +21,7 @@ test "each unmet request is given its reason" {
 }
 
 fn reasons_for(requests: Str) -> List<Text> {
-  var plan = Plan.new(inputs.read_cruise(files_with(requests)))
-  planner.complete(edit plan)
+  plan = completed_plan(files_with(requests))
   unmet(plan).map(line => "{line.split_text(" is unmet: ")[1]}")
 }
 
