@@ -1,21 +1,8 @@
 #!/usr/bin/env python3
 """Plans cruises whose labs are full before the last requests, so that those need trades."""
-import csv
-import os
 import subprocess
 
-PROGRAM = os.environ["PROGRAM"]
-
-
-def write_sheet(name, header, rows):
-    with open(f"{name}.csv", "w", newline="") as file:
-        csv.writer(file).writerows([header.split(), *rows])
-
-
-def labels(count):
-    for first in range(0, count, 5000):
-        numbers = [str(100000 + n) for n in range(first, min(first + 5000, count))]
-        yield from subprocess.check_output([PROGRAM, "label", *numbers], text=True).split()
+from sheets import PROGRAM, labels, write_sheet
 
 
 def unmet_lines(lab_count, capacity, salinity_step):

@@ -15,7 +15,8 @@ import subprocess
 import sys
 import threading
 
-PROGRAM = os.environ["PROGRAM"]
+from sheets import PROGRAM, labels, write_sheet
+
 STATIONS = int(sys.argv[1]) if len(sys.argv) > 1 else 100
 BOTTLES_PER_STATION = 300
 BOTTLE_ML = 1000
@@ -38,19 +39,8 @@ class Relay(socketserver.StreamRequestHandler):
             self.wfile.write(b"250 ok\r\n")
 
 
-def write_sheet(name, header, rows):
-    with open(f"cruise/{name}.csv", "w", newline="") as file:
-        csv.writer(file).writerows([header.split(), *rows])
-
-
-def labels(count):
-    for first in range(0, count, 5000):
-        numbers = [str(100000 + n) for n in range(first, min(first + 5000, count))]
-        yield from subprocess.check_output([PROGRAM, "label", *numbers], text=True).split()
-
-
 def run_send(requests, *options):
-    write_sheet("requests", "investigator sample analysis volume_ml", requests)
+    write_sheet("cruise/requests", "investigator sample analysis volume_ml", requests)
     return subprocess.run(
         [PROGRAM, *"send cruise --cruise AT42 --from chief@ship.test --partial".split(), *options],
         env={**os.environ, "SMTP": f"127.0.0.1:{relay.server_address[1]}"},
@@ -83,11 +73,11 @@ requests = [
 ]
 
 os.mkdir("cruise")
-write_sheet("analyses", "analysis destructive",
+write_sheet("cruise/analyses", "analysis destructive",
             [(name, "yes" if destructive[name] else "no") for name in analyses])
-write_sheet("labs", "lab email capacity analyses",
+write_sheet("cruise/labs", "lab email capacity analyses",
             [(lab.split("@")[0], lab, room, ";".join(names)) for lab, (room, names) in labs.items()])
-write_sheet("bottles", "sample station bottle depth_m bottle_ml container",
+write_sheet("cruise/bottles", "sample station bottle depth_m bottle_ml container",
             [(sample, *place, BOTTLE_ML, "vial") for sample, place in log.items()])
 
 with socketserver.TCPServer(("127.0.0.1", 0), Relay) as relay:
@@ -104,7 +94,7 @@ with socketserver.TCPServer(("127.0.0.1", 0), Relay) as relay:
     relay.shutdown()
 
 # With the last cell left off every request, one run reports them all.
-write_sheet("requests", "investigator sample analysis volume_ml lab", requests)
+write_sheet("cruise/requests", "investigator sample analysis volume_ml lab", requests)
 refused = subprocess.run([PROGRAM, "plan", "cruise"], capture_output=True, text=True, timeout=300)
 assert refused.returncode == 1 and refused.stdout == ""
 assert refused.stderr.splitlines() == [

@@ -1,25 +1,13 @@
 #!/usr/bin/env python3
 """Plans and summarizes a thousand range rows on 120,000 samples, in several shapes."""
-import csv
-import os
 import subprocess
 import time
 
-PROGRAM = os.environ["PROGRAM"]
+from sheets import PROGRAM, labels, write_sheet
+
 SAMPLES = 120_000
 ROWS = 1000
 HEADER = "investigator sample stations depths_m container except analysis volume_ml"
-
-
-def write_sheet(name, header, rows):
-    with open(f"{name}.csv", "w", newline="") as file:
-        csv.writer(file).writerows([header.split(), *rows])
-
-
-def labels(count):
-    for first in range(0, count, 5000):
-        numbers = [str(100000 + n) for n in range(first, min(first + 5000, count))]
-        yield from subprocess.check_output([PROGRAM, "label", *numbers], text=True).split()
 
 
 def write_log(per_station):

@@ -1,28 +1,16 @@
 #!/usr/bin/env python3
 """Asks for the rest of 60,000 bottles, after 120,000 numbered requests that crowd 40 labs."""
 import collections
-import csv
-import os
 import random
 import subprocess
 import sys
 import time
 
-PROGRAM = os.environ["PROGRAM"]
+from sheets import PROGRAM, labels, write_sheet
+
 BOTTLES = int(sys.argv[1]) if len(sys.argv) > 1 else 60_000
 BOTTLE_ML = 1000
 HEADER = "investigator sample stations depths_m container except analysis volume_ml"
-
-
-def write_sheet(name, header, rows):
-    with open(f"{name}.csv", "w", newline="") as file:
-        csv.writer(file).writerows([header.split(), *rows])
-
-
-def labels(count):
-    for first in range(0, count, 5000):
-        numbers = [str(100000 + n) for n in range(first, min(first + 5000, count))]
-        yield from subprocess.check_output([PROGRAM, "label", *numbers], text=True).split()
 
 
 def plan(requests):
