@@ -228,7 +228,7 @@ fn can_pass_along(
   }))
 }
 
-// Tries every trade that README.md describes. With `from` the same as `to`, the sample leaves no
+// Tries every trade that NOTES.md describes. With `from` the same as `to`, the sample leaves no
 // lab.
 fn can_trade_for(wish: Wish, labs: [SmallLab], granted: [(Wish, Int)]) -> Bool {
   [0, 1, 2].any(to => [0, 1, 2].any(from => {
