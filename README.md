@@ -1,184 +1,181 @@
 # Cruise Sample Manifests
 
-Splits a cruise's bottle samples among analysis labs, and emails each lab its manifest, as a table
-and as a CSV attachment for a spreadsheet.
+This command is for the chief scientist of an oceanographic cruise, who has to decide which shore
+lab gets which water samples. It reads the bottle log, the labs' details and the investigators'
+requests, and chooses a lab for each request. It then emails each lab its manifest, as a table and
+as an attachment for a spreadsheet. No sample goes to two labs for destructive analyses, no bottle
+is overdrawn, and no lab gets more samples than it can take.
 
-Build it with `stet build`, which writes tmp/main. Then:
+## From the four files to the mails
 
-    tmp/main label 101 102    # adds check digits: 1010 and 1029
-    tmp/main check 1039       # rejects it, and lists the one-digit corrections
-    tmp/main plan example     # shows who would get what, and why any request is unmet
-    tmp/main summary example  # shows who is short, and at which stations
-    tmp/main send example --cruise AT42 --from chief@ship.example --dry-run
+Build the program with `stet build`, which writes tmp/main. A cruise is a folder of four CSV files,
+such as example/. They list the analyses, the labs, the samples and the requests. A sample is one
+labeled container, and several may be drawn from one bottle, as 1010 and 1029 were.
 
-To really send, leave out `--dry-run`, and set `SMTP` to the mail relay's `HOST:PORT`. If it needs a
-login, set `SMTP_LOGIN` to `user:password@HOST`. TLS is required, unless the relay is on this
+    $ cat example/analyses.csv
+    analysis,destructive
+    nutrients,yes
+    DIC,yes
+    salinity,no
+    $ cat example/labs.csv
+    lab,email,capacity,analyses
+    Bergen,samples@bergen.example,3,nutrients;salinity
+    Kiel,samples@kiel.example,2,DIC;nutrients
+    $ cat example/bottles.csv
+    sample,station,cast,bottle,depth_m,bottle_ml,container
+    1010,7,1,1,1500,10000,60 mL HDPE
+    1029,7,1,1,1500,10000,1 L glass
+    1032,7,1,2,10.5,10000,250 mL glass
+    1041,8,1,1,200,10000,1 L glass
+    $ cat example/requests.csv
+    investigator,sample,analysis,volume_ml,lab
+    Okafor,1010,nutrients,50,
+    Okafor,1029,nutrients,50,
+    Lindqvist,1029,DIC,500,
+    Tanaka,1032,salinity,200,
+    Lindqvist,1041,DIC,500,Kiel
+
+`plan` shows who would get what, and gives the reason for any request that is unmet. Both analyses
+of 1029 are destructive, so they go to one lab.
+
+    $ tmp/main plan example
+    sample  analysis    mL  investigator  lab
+    1010    nutrients   50  Okafor        Bergen
+    1029    nutrients   50  Okafor        Kiel
+    1029    DIC        500  Lindqvist     Kiel
+    1032    salinity   200  Tanaka        Bergen
+    1041    DIC        500  Lindqvist     Kiel
+
+    lab     samples  capacity
+    Bergen        2         3
+    Kiel          2         2
+
+`send` mails the manifests. With `--dry-run` it only prints them, and Bergen's comes first:
+
+    $ tmp/main send example --cruise AT42 --from chief@ship.example --dry-run | sed -n 1,11p
+    would send revision 1 to Bergen <samples@bergen.example>, with 2 samples
+    Subject: Cruise AT42: sample manifest for Bergen
+
+    This is the sample manifest for Bergen, from cruise AT42.
+
+    You are assigned 2 samples, for 2 analyses. Please do only what is listed,
+    and take no more than the volume given. The same table is attached.
+
+    sample  station  cast  bottle  depth_m  container     analysis   destructive  volume_ml  investigator
+    1010    7        1     1          1500  60 mL HDPE    nutrients  yes                 50  Okafor
+    1032    7        1     2          10.5  250 mL glass  salinity   no                 200  Tanaka
+
+To really send, leave out `--dry-run`, and set `SMTP` to your mail relay's `HOST:PORT`. If it needs
+a login, set `SMTP_LOGIN` to `user:password@HOST`. TLS is required, unless the relay is on this
 machine and you pass `--no-tls`. While any request is unmet, nothing is sent without `--partial`.
 
 The exit code is 1 for a mistake in the data, 2 for a bad option, setting or file, 3 for unmet
-requests, and 4 if a mail may not have gone. After a 4, run `send` again. If it says that the
-relay refused the login, correct `SMTP_LOGIN` first.
+requests, and 4 if a mail may not have gone. After a 4, run `send` again. If it says that the relay
+refused the login, correct `SMTP_LOGIN` first.
 
-## The cruise's folder
+### Changes after mailing
 
-It has four comma-separated UTF-8 files, as in example/. Other columns are ignored, unless one
-seems to be a mistyped `lab` column (see below).
+`send` keeps the plan in mailed.json, in the cruise's folder. Don't delete or edit that file, since
+it stops a later run from giving a mailed sample to a second lab. You can add requests and send
+again, and only the labs whose manifests changed get a revision.
 
-| File | A row for each | Columns |
-|-|-|-|
-| analyses.csv | analysis | analysis, destructive (yes or no) |
-| labs.csv | lab | lab, email, capacity (in samples), analyses (separated by `;`) |
-| bottles.csv | sample | sample, station, cast (optional), bottle, depth_m, bottle_ml, container |
-| requests.csv | analysis of a sample, or of a range (see below) | investigator, sample, analysis, volume_ml, lab (optional) |
+An edit that would undo a mailed assignment is refused. Once the lab has agreed to leave a sample
+alone, take it back with `release FOLDER LAB SAMPLE...`, edit the files and send again. With no
+samples named, it takes back all of that lab's. It works only after a real `send`.
 
-A row needs as many cells as the header, even if its last ones are empty, and a cell that contains a
-comma needs quotes around it. A row whose cells are all blank is skipped, however many it has.
+### The other commands
 
-One run reports every bad row of a file, with one limit. After a misplaced or unclosed quote, nobody
-can tell where the row ends, so checking stops there, and the tool says that the rest of the file
-wasn't checked. The same goes for a CR with no LF after it, and for a missing or repeated column.
+`summary` makes the same plan, and counts it for each investigator and analysis. `short at` lists
+the stations with unmet requests and how many, as in `36 (14); 37 (24)`. `label` adds a check digit
+to a number, and `check` tests an identifier.
 
-Don't type `"` as a ditto mark, since it opens a quoted cell that runs on into the rows below. In
-any column, a quoted cell of several lines is a misplaced quote if, apart from spaces, it begins
-with a comma or a line break. Its row's first line is reported. Other notes of several lines are
-fine, and that is the rule's limit: a mark with text after it, such as `" again`, looks like the
-start of a note, and the rows down to a closing `"` are lost in it with no warning. A real note that
-begins with a comma or a line break has to be reworded.
+    $ tmp/main summary example
+    investigator  analysis   asked  met  short at
+    Okafor        nutrients      2    2
+    Lindqvist     DIC            2    2
+    Tanaka        salinity       1    1
+    $ tmp/main label 101
+    1010
+    $ tmp/main check 1039
+    1039 has the wrong check digit; one-digit corrections: 8039 1939 1029 1032
 
-A sample's identifier is digits, of which the last is a Damm check digit. Labels that were made by
-another scheme, such as Luhn's, won't pass. In bottles.csv, an identifier that differs from an
-earlier row's only in leading zeros is a mistake, since a spreadsheet may have dropped them from one
-copy of a label. Elsewhere they count, so a request for `01010` doesn't find `1010`.
+## The rules
 
-For a mistyped `sample` or `except` in requests.csv, the message lists the one-digit corrections and
-says which are logged. It then names any logged sample that swapping two adjacent digits would give,
-leftmost swap first. Any of them may be the one that was meant, so look at the label.
+### The files
 
-Samples with the same station, cast and bottle share that bottle's `bottle_ml`, and manifests spell
-it as its first row does. In comparing those three, the tool ignores:
-- case
-- spaces, except that digits with spaces between them stay separate numbers
-- a number's leading zeros, unless they come just after a digit and a point
-- a final `.0`, `.00` and so on, after a digit.
+The files are comma-separated UTF-8, with the columns shown above. `cast` and `lab` are optional,
+and other columns are ignored. A lab's `capacity` counts samples. A row needs as many cells as the
+header, unless they're all blank, and a cell that contains a comma needs quotes around it. Don't
+type `"` as a ditto mark, since it opens a quoted cell that runs on into the rows below.
 
-So `7` is `7.0`, and `A7` is `a 07`, but `7.1`, `7.01` and `7.10` are all different. Any other
-difference, such as `A-7` for `A7`, makes another bottle, with its own water.
+One run reports every bad row of a file, or says that it stopped early, as it has to after a
+misplaced quote or a missing column.
 
-A request that names a lab goes there or nowhere. Labs are read only from a column headed `lab`. If
-requests.csv has no such column, a row is bad when a whole cell in an ignored column is a lab's
-name, in any case. To keep labs' names as notes, add a `lab` column, even an empty one.
+An identifier is digits, of which the last is a Damm check digit, so labels from another scheme,
+such as Luhn's, won't pass. A mistyped one in requests.csv is told the logged samples that one wrong
+digit or one swap would explain. Look at the label to see which was meant. The log may not have two
+identifiers that differ only in leading zeros, since a spreadsheet may have dropped them.
 
-Earlier requests come first, except those for the `rest` (see below). Each goes to a lab that has
-its sample already, or else to the first that has room, and samples are moved between labs to make
-room. Failing that, samples are traded. The request's sample leaves one lab, with all its requests
-there, for a lab that accepts those and the new one. Other samples are passed along from lab to lab
-in the same way, and the place that it left counts as free. A numbered request that is met stays
-met, and a request that was mailed or names its lab never moves.
+Samples with the same station, cast and bottle share that bottle's `bottle_ml`. Case, most spaces,
+leading zeros and a final `.0` don't count in those three. So `7` is `7.0`, and `A7` is `a 07`, but
+`7.1`, `7.01` and `7.10` are all different.
 
-The search goes no further. It follows one chain of labs, and doesn't divide another sample's
-requests between labs, or take a sample out of two labs at once. So when samples have several
-requests each, it can still miss an arrangement that would meet more of them. Naming labs steers it.
+### Choosing labs
 
-An unmet request's reason, and its figure for water, describe its own turn. That counts everything
-mailed, wherever its row is, and the met requests that were planned before it. So the finished plan
-may leave less water than the reason says, or have a place at a lab that was full. If water and room
-were both lacking, water is the reason.
+A request that names a lab goes there or nowhere. If requests.csv has no `lab` column, a lab's name
+in an ignored column is a mistake. To keep labs' names as notes, add an empty `lab` column.
 
-## Asking for a range
+Earlier requests come first, except those for the `rest`. Each goes to a lab that has its sample
+already, or else to the first that has room. Samples are moved and traded between labs to make room,
+but a request that was mailed or names its lab never moves.
+
+An unmet request's reason describes its own turn, which counts everything mailed and the met
+requests that were planned before it. So the finished plan may leave less water than the reason
+says, or have a place at a lab that was full.
+
+### Asking for a range
 
 If requests.csv has a `stations` column, it needs `depths_m`, `container` and `except` too. A row
 then either names a `sample` and leaves those four blank, or leaves `sample` blank and fills
-`stations`:
+`stations`. Lists are separated by `;`.
 
     investigator,sample,stations,depths_m,container,except,analysis,volume_ml,lab
     Okafor,1032,,,,,nutrients,100,Kiel
     Okafor,,all,,60 mL HDPE,,nutrients,50,
     Lindqvist,,3..12,0..200; 1000..,1 L glass,1029,DIC,500,
 
-Lists are separated by `;`. Spaces around items and around `..` don't count, nor do empty items.
-- `stations` is `all`, or a list of stations and spans, with all their casts. Stations are compared
-  as in bottles.csv, and one listed alone must be logged. A span's ends are the same prefix, perhaps
-  none, and a whole number, and needn't be logged. `A3..A12` covers `a 07`, but not `7`, `A7.5` or
-  `A7b`.
-- `depths_m` is a list such as `5; 10..200; 1000..`, with the ends included. Blank means every
-  depth.
-- `container` is one container's name, and is compared as stations are, so `60 mL HDPE` finds
-  `60ml hdpe`. Manifests keep each sample's own spelling. Blank means any.
+- `stations` is `all`, or a list of logged stations and spans, with all their casts. The span
+  `A3..A12` covers `a 07`, but not `7`, `A7.5` or `A7b`.
+- `depths_m` is a list such as `5; 10..200; 1000..`, with the ends included. Blank means any depth.
+- `container` is one container's name, and is compared as stations are. Blank means any container.
 - `except` lists logged samples to leave out, such as a leaked or released one.
 
-The row stands for one request for each sample that passes all four, in the order of bottles.csv. It
+The row stands for one request for each sample that passes all four, in the order of the log. It
 skips a sample if an earlier row has the same investigator and analysis for it, so put exceptions
-and priorities first. Naming the sample in a later row is a repeat, and a mistake. An unmet request
-is reported with its range's line number.
+and priorities first. The row is bad if that leaves no sample, or if `container` is blank and it
+matches two samples from one bottle. After a mailing, newly logged samples that match are new
+requests.
 
-A range row is bad, and asks for nothing, if a span is malformed or runs backwards, if it's left
-with no sample to ask for, or if `container` is blank and it matches two samples from one bottle,
-skipped or not.
+### Taking the rest of a bottle
 
-After a mailing, newly logged samples that match are new requests. An edit that takes a mailed
-sample out of its range is refused, as removing its row would be.
+A `volume_ml` of `rest` asks for what the sample's bottle has left after the numbered requests,
+which are those that give a number. If those take 550 mL of 10,000, the plan and the mail both say
+9450 mL. In a range row, each sample gets the rest of its own bottle.
 
-## Taking the rest of a bottle
-
-In requests.csv, `volume_ml` may be `rest`, in any case, for one sample or for a range. It asks for
-what the sample's bottle has left after the numbered requests, those that give a number, wherever
-they are in the file. If these three samples are from one 10,000 mL bottle, Reyes gets 9450 mL:
-
-    investigator,sample,analysis,volume_ml,lab
-    Reyes,1032,eDNA,rest,
-    Okafor,1010,nutrients,50,
-    Lindqvist,1029,DIC,500,
-
-In a range row, such as `Reyes,,all,,carboy,,eDNA,rest,`, each sample gets its own bottle's figure.
-`plan`, the mail and its attachment all give the number.
-
-`rest` requests are planned after all the others, in the order of the file, so they get only the
-room that the others leave. An unmet request takes no water, so its share is part of the rest. If
-nothing is left, the `rest` is unmet.
+These requests are planned after all the others, so they get only the room that the others leave. An
+unmet request takes no water, so its share is part of the rest. If nothing is left, the `rest` is
+unmet.
 
 Once it's mailed, a `rest` keeps its number, since the lab may have taken the water. A request that
-you add for that bottle is then unmet, with a reason that names the `rest`'s sample, and water that
-you free isn't added to it. To have it worked out again, `release` its sample.
+you add for that bottle is then unmet, and water that you free isn't added to the `rest`. To have it
+worked out again, `release` its sample.
 
-## The summary
-
-`summary` makes the same plan as `plan`, with the same mistakes and exit codes, and saves nothing.
-It prints only a line for each investigator and analysis, in the order of their first requests:
-
-    investigator  analysis   asked  met  short at
-    Okafor        nutrients    888  888
-    Lindqvist     DIC          888  850  36 (14); 37 (24)
-
-`short at` has each station with unmet requests, and how many. Stations are in the order, and the
-spelling, of their first rows in bottles.csv.
-
-## The attachment
+### The attachment
 
 A cell that a spreadsheet would run as a formula or alter as a number, such as `007` or `1E5`,
-begins with a `'`. So does a station, cast or bottle that could become a date: one that has a digit,
-and a whole run of letters that is an English month's name or its first three or more letters, in
-any case. `MAR12` and `3-Sept` get one, and `A12`, `St 8` and `MARS2` don't. Other languages'
-months, as in `OKT3`, aren't protected.
+begins with a `'`. So does a station, cast or bottle that could become a date, such as `MAR12`.
 
-## Changes after mailing
-
-`send` keeps the plan in mailed.json, in the same folder. Don't delete or edit that file: it's what
-stops a later run from giving a mailed sample to a second lab. You can add requests and send again,
-and only the labs whose manifests changed get a revision. An edit that would undo a mailed
-assignment is refused. Once the lab has agreed to leave a sample alone, take it back, edit the files
-and send:
-
-    tmp/main release example Kiel 1029    # with no samples named, it takes back all of Kiel's
-
-The tool doesn't guard against these:
-- If mailed.json is deleted, is left out of a copy of the folder, or has assignments edited out, a
-  second lab can be told to destroy a sample.
-- If two labs' addresses were mixed up and are then corrected, both mailboxes have been told to
-  destroy the same samples, though each mail names its lab.
-- If a lab's revision fails after a `release`, its last manifest still lists a sample that may have
-  gone to another lab.
-
-## What is proved, and what is tested
+## What is proved, and what is only tested
 
 The rules below are proved for every input, apart from what each calls only tested. Two gaps apply
 to them all:
@@ -235,20 +232,35 @@ Checked on every run: the search for labs isn't proved. Each of its choices is c
 rules as it enters the plan, and a bad one would stop the program before anything is mailed. The
 proofs don't rule out such a stop.
 
-Besides the examples, tests draw histories of edits, sends, failed mails, releases and power cuts on
-a small cruise, and compare the plans, summaries, refusals, mails and exit codes with a model of the
-rules. Others draw sheets with notes and ditto marks, spellings of bottles and containers, mistyped
-identifiers, labs' names in ignored columns, names that are nearly dates, range rows, which are
-compared with their samples written out, and crowded cruises. In those, every trade is tried for
-each unmet request, and its reason is compared with a plan that has no later requests. The
-histories, the range rows and some crowded cruises have `rest` requests too.
+The tests run examples, and compare drawn cruises and drawn histories of mailings with a model of
+the rules. Scripts try the built program on large cruises, on a relay that needs a login, and on the
+commands shown above. `stet test --thorough --scripts` runs them all.
 
-A script mails a cruise of 60,000 samples and 120,000 requests to 40 labs, which takes a few seconds
-each time, and checks what arrives. A second trades as many samples among 40 full labs. A third logs
-in to a relay, and checks that the password is sent only through TLS, to a relay whose certificate
-is trusted, and that only a login that is refused for good is reported as one. A fourth plans and
-summarizes a thousand range rows on 120,000 samples, which takes about a second, or several if the
-rows overlap heavily. Planning takes as long as it would for the samples written out, so a million
-requests among 40 full labs take over half a minute. A fifth asks for the rest of 60,000 bottles
-after 120,000 numbered requests. That takes about 4 seconds, or 10 to 20 if the labs are so full
-that samples are traded again and again.
+## Known limits
+
+Some mistakes in the files aren't noticed:
+- A mistyped `cast` heading is ignored, so casts are blank and two casts' bottles can be joined. A
+  mistyped lab under a mistyped `lab` heading is ignored too, so its request can go to any lab.
+- A bottle that is spelled in two ways that count as different, such as at stations `A7` and `A-7`,
+  is taken for two bottles, each with its own water.
+- A ditto mark with text after it, such as `" again`, looks like the start of a note, and the rows
+  down to a closing `"` are lost in it. A real note of several lines is taken for a ditto mark if it
+  begins with a comma or a line break, and has to be reworded.
+- A container's size isn't checked, even for a `rest`. Nothing says when a corrected `bottle_ml`
+  leaves a mailed `rest` too small.
+
+Two labs can be told to destroy one sample in these cases:
+- mailed.json is deleted, is left out of a copy of the folder, or has assignments edited out.
+- Two labs' addresses were mixed up and are then corrected. Both mailboxes have then had the same
+  samples, though each mail names its lab.
+- A lab's revision fails after a `release`, so its last manifest still lists the sample.
+
+These limits apply as well:
+- When samples have several requests each, the search can miss an arrangement that would meet more
+  of them. Naming labs steers it.
+- The attachment can put a `'` inside a cell, as in `cryovial,'-80C`. Months in other languages than
+  English, as in `OKT3`, aren't protected from becoming dates.
+- If one of the four files is a link out of the folder, it's refused. If mailed.json is a link to
+  nowhere within the folder, `plan` takes it for no record, though `send` then can't mail.
+- A cruise of 120,000 requests takes a few seconds, or up to 20 if the labs are so full that samples
+  are traded again and again. A million requests among full labs take over half a minute.
